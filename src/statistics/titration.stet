@@ -1,0 +1,63 @@
+// The quantities in a titration, and the arithmetic on them. It's all done in whole numbers, and
+// each result is rounded once, with a tie going to the even digit.
+pub module
+
+import big { is_rounded_quotient }
+
+pub type Micrograms = distinct Int where it > 0
+pub type Microlitres = distinct Int where it > 0
+
+pub type GramsPerMole = Decimal(6)
+pub type MolesPerLitre = Decimal(8)
+
+// The mass of a primary standard that reacts with one mole of titrant.
+pub type EquivalentMass = GramsPerMole where it > 0
+pub type Concentration = MolesPerLitre where it > 0
+
+fn divide_rounded(dividend: i128, divisor: i128) -> i128 {
+  require dividend >= 0, divisor > 0
+  claim is_rounded_quotient(result, dividend, divisor, :half_even)
+
+  quotient = dividend / divisor
+  below = dividend % divisor
+  above = divisor - below
+  if below > above or (below == above and quotient % 2 == 1) { quotient + 1 } else { quotient }
+}
+
+// Returns the concentration that one replicate shows, or none if it rounds to zero or is too large
+// to hold.
+pub fn concentration(
+  mass: Micrograms,
+  volume: Microlitres,
+  equivalent_mass: EquivalentMass,
+) -> Concentration? {
+  spec dividend = Int(mass) * 1_000_000 * 100_000_000
+  spec divisor = equivalent_mass.units * Int(volume)
+  claim if result is some(found) {
+    is_rounded_quotient(found.units, dividend, divisor, :half_even)
+  }
+
+  claim if divisor <= dividend <= divisor * Int.max_value() { result is not none }
+
+  // Micrograms over grams per mole are micromoles, and micromoles per microlitre are moles per
+  // litre. The factor makes up for the six places of the divisor and the eight of the result.
+  units =
+    divide_rounded(i128(Int(mass)) * 100_000_000_000_000, i128(equivalent_mass.units) * Int(volume))
+  Concentration.of(MolesPerLitre.units(try Int.of(units)))
+}
+
+internal fn total_units(values: [Concentration]) -> i128 {
+  claim result == values.sum(value => value.units)
+
+  var total: i128 = 0
+  for value in values { total += value.units }
+  total
+}
+
+pub fn mean(values: [Concentration]) -> Concentration {
+  require not values.is_empty()
+  claim is_rounded_quotient(result.units, values.sum(value => value.units), values.size, :half_even)
+  claim values.any(value => value <= result) and values.any(value => value >= result)
+
+  MolesPerLitre.units(Int(divide_rounded(total_units(values), values.size)))
+}
