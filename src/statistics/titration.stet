@@ -14,7 +14,7 @@ pub type MolesPerLitre = Decimal(8)
 pub type EquivalentMass = GramsPerMole where it > 0
 pub type Concentration = MolesPerLitre where it > 0
 
-fn divide_rounded(dividend: i128, divisor: i128) -> i128 {
+internal fn divide_rounded(dividend: i128, divisor: i128) -> i128 {
   require dividend >= 0, divisor > 0
   claim is_rounded_quotient(result, dividend, divisor, :half_even)
 
