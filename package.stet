@@ -3,6 +3,9 @@ stet 55 sha384:26ddffcae810c9e652173bd82c143449b901fbec22662ef3d37be99e9c436ea6b
 // The arithmetic. It has no grants, so it can only compute.
 folder src/statistics restricted
 
+// What the journal holds, and the rules for adding to it. It can only compute too.
+folder src/journal restricted
+
 // All that this program may access. If its code needs more, stet check says what to add.
 limits src/main.stet
   may read args

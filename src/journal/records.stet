@@ -1,0 +1,29 @@
+// What the journal saves. Worked-out values are saved beside the measurements, so that a later
+// change to the arithmetic can't alter what was reported.
+pub module
+
+import bytes { Bytes }
+import unicode
+import statistics/titration { Concentration, EquivalentMass, Micrograms, Microlitres }
+
+// Text that an analyst types. It's one line, so that it can't pose as another entry in an audit.
+pub type Label = Text where is_label(it), "has to be one line of text that isn't blank"
+
+pub fn is_label(text: Str) -> Bool {
+  not unicode.trim(text).is_empty() and text.chars.all(each => not each.is_unsafe_to_print())
+}
+
+// A primary standard, such as potassium hydrogen phthalate.
+pub data Standard { name: Label, equivalent_mass: EquivalentMass }
+
+pub data Weighing { mass: Micrograms, volume: Microlitres, concentration: Concentration }
+
+pub type Event = weighed(Weighing)
+
+// `at` is when the work was done. `entered` is when it was recorded, which may be later.
+pub data Entry { at: Moment, entered: Moment, event: Event }
+
+// Each command that changes the journal saves one record, and so is kept whole or not at all.
+pub type Record = added(titrant: Label, standard: Standard) | logged(titrant: Label, entry: Entry)
+
+pub Record is Bytes { is_saved = true }
