@@ -6,6 +6,10 @@ folder src/statistics restricted
 // What the journal holds, and the rules for adding to it. It can only compute too.
 folder src/journal restricted
 
-// All that this program may access. If its code needs more, stet check says what to add.
+// The journal's files. The command, at the top of src/, is the layer above.
+folder src/storage trusted
+
+// All that this program may access.
 limits src/main.stet
-  may read args
+  may edit $--journal, journal
+  only src/storage/ may use files
