@@ -19,6 +19,7 @@ data Options {
 type Command =
   | add(titrant: Label, Add)                                        // start a titrant's history
   | weigh(titrant: Label, micrograms: Int, microlitres: Int, When)  // record a replicate
+  | standardize(titrant: Label, When)                               // record the replicates' mean
   | audit(titrant: Label)                                           // print every entry
 
 data Add {
@@ -53,6 +54,7 @@ fn run(folder: Path, command: Command) -> Text {
       reports.heading(name, standard)
     }
     :weigh(name, mass, volume, when) => log(folder, name, :weigh(mass, volume), when)
+    :standardize(name, when) => log(folder, name, :standardize, when)
     :audit(name) => reports.audit(name, storage.load(folder).titrant(name))
   }
 }

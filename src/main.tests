@@ -101,3 +101,29 @@ test "an entry whose output is lost is still recorded" with scenarios {
     expect ok("audit NaOH").contains("#1")
   })
 }
+
+// Weighs these masses, and returns the command that standardizes at the same time.
+fn weigh_all(masses: [Int], at: Str) -> Text {
+  for mass in masses { _ = ok("weigh NaOH {mass} 25000 --at {at}") }
+  "standardize NaOH --at {at}"
+}
+
+test "a standardization shows each pass of Grubbs's test" with scenarios {
+  with_titrant(() => {
+    expect ok(weigh_all([250_000, 260_000, 250_250, 250_500], "2027-01-04T09:00:00Z")) == """
+      #5 2027-01-04T09:00:00Z standardized: 0.10010000 mol/L, the mean of #1 #3 #4
+        Grubbs's test of 4: G = 1.498687 for #2, critical 1.481250, dropped
+        Grubbs's test of 3: G = 1.000000 for #1, critical 1.154305, no outlier
+
+      """
+    expect run_command(weigh_all([250_000, 250_000], "2027-01-04T09:00:00Z"))
+      == refused("a standardization needs 3 replicates, and the titrant has 2 waiting")
+    expect run_command(weigh_all([280_000], "2027-01-04T09:00:00Z"))
+      == refused("a standardization has to be later than the previous one")
+    expect ok("standardize NaOH --at 2027-01-05T09:00:00Z") == """
+      #9 2027-01-05T09:00:00Z standardized: 0.10400000 mol/L, the mean of #6 #7 #8
+        Grubbs's test of 3: G = 1.154701 for #8, critical 1.154305, WARNING: an outlier, but kept to leave three
+
+      """
+  })
+}

@@ -1,7 +1,8 @@
 // The text that the command prints.
 import time
-import journal/records { Entry, Standard }
+import journal/records { Standard, Standardization }
 import journal/titrants { Refusal, Titrant }
+import statistics/grubbs { Pass }
 
 pub fn heading(name: Str, standard: Standard) -> Text {
   grams = standard.equivalent_mass.text().without_trailing_zeros()
@@ -25,9 +26,28 @@ pub fn describe(titrant: Titrant, number: Int) -> Text {
   details = match entry.event {
     :weighed(weighing) =>
       "replicate: {weighing.mass} µg, {weighing.volume} µL, {weighing.concentration} mol/L\n"
+    :standardized(standardization) => describe_standardization(standardization)
   }
 
   "#{number} {timestamp(entry.at)} {details}"
+}
+
+fn describe_standardization(standardization: Standardization) -> Text {
+  kept = standardization.screening.kept.map(replicate => "#{replicate.number}").join(" ")
+  var text = "standardized: {standardization.concentration} mol/L, the mean of {kept}\n"
+  for pass in standardization.screening.passes { text.add(describe_pass(pass)) }
+  text
+}
+
+fn describe_pass(pass: Pass) -> Text {
+  verdict = match pass.verdict {
+    :dropped => "dropped"
+    :spared => "WARNING: an outlier, but kept to leave three"
+    :no_outlier => "no outlier"
+  }
+
+  scores = "G = {pass.score} for #{pass.suspect.number}, critical {pass.critical}"
+  "  Grubbs's test of {pass.size}: {scores}, {verdict}\n"
 }
 
 pub fn explain(refusal: Refusal) -> Text {
@@ -36,6 +56,8 @@ pub fn explain(refusal: Refusal) -> Text {
     :volume_not_positive => "the volume has to be more than zero"
     :concentration_out_of_range =>
       "that mass and volume give a concentration too small or too large to record"
+    :too_few_replicates(count) => "a standardization needs {grubbs.min_replicates} replicates, and the titrant has {count} waiting"
+    :same_time_as_previous => "a standardization has to be later than the previous one"
     :in_future => "that time is in the future"
     :before_latest_entry(at) => "that's earlier than the titrant's latest entry, at {timestamp(at)}"
   }

@@ -4,6 +4,7 @@ pub module
 
 import bytes { Bytes }
 import unicode
+import statistics/grubbs { Screening }
 import statistics/titration { Concentration, EquivalentMass, Micrograms, Microlitres }
 
 // Text that an analyst types. It's one line, so that it can't pose as another entry in an audit.
@@ -18,7 +19,10 @@ pub data Standard { name: Label, equivalent_mass: EquivalentMass }
 
 pub data Weighing { mass: Micrograms, volume: Microlitres, concentration: Concentration }
 
-pub type Event = weighed(Weighing)
+// Its replicates are known by the numbers of their entries.
+pub data Standardization { concentration: Concentration, screening: Screening }
+
+pub type Event = weighed(Weighing) | standardized(Standardization)
 
 // `at` is when the work was done. `entered` is when it was recorded, which may be later.
 pub data Entry { at: Moment, entered: Moment, event: Event }

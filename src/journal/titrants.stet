@@ -2,8 +2,11 @@
 // only state, and everything else is worked out from it. Entries are numbered from 1.
 pub module
 
+import big { is_rounded_quotient }
+import statistics/drift { Point }
+import statistics/grubbs { Replicate }
 import statistics/titration { Micrograms, Microlitres }
-import ./records { Entry, Event, Standard, Weighing }
+import ./records { Entry, Event, Standard, Standardization, Weighing }
 
 pub type Titrant { pub readonly standard: Standard, pub readonly entries: List<Entry> = [] }
   claim every later in 0..@entries.size {
@@ -11,12 +14,14 @@ pub type Titrant { pub readonly standard: Standard, pub readonly entries: List<E
   }
 
 // What an analyst asks to record, before any of it has been checked.
-pub type Request = weigh(mass: Int, volume: Int)
+pub type Request = weigh(mass: Int, volume: Int) | standardize
 
 pub type Refusal =
   | mass_not_positive
   | volume_not_positive
   | concentration_out_of_range
+  | too_few_replicates(Int)
+  | same_time_as_previous
   | in_future
   | before_latest_entry(at: Moment)
 
@@ -35,6 +40,39 @@ fn Titrant.can_log_at(self, at: Moment) -> Bool {
   @entries.is_empty() or @entries[@entries.size - 1].at <= at
 }
 
+// Whether the entry at this position came after the latest standardization, if there is one.
+spec fn Titrant.is_recent(self, position: Int) -> Bool {
+  0 <= position < @entries.size
+    and every later in position..@entries.size { @entries[later].event is not :standardized(_) }
+}
+
+// Returns the position that follows the latest standardization, or 0 if there's none.
+fn Titrant.first_recent(self) -> Int {
+  claim every position in 0..@entries.size { @is_recent(position) == (position >= result) }
+
+  latest = @entries.find_last_where(entry => entry.event is :standardized(_)) else return 0
+  latest + 1
+}
+
+// Returns what the latest standardization found.
+pub fn Titrant.current(self) -> Point? {
+  entry = try @entries.get(@first_recent() - 1)
+  :standardized(latest) = entry.event else panic("recent entries follow a standardization")
+  Point { at: entry.at, concentration: latest.concentration }
+}
+
+// Returns the replicates that the next standardization will use.
+pub fn Titrant.waiting_replicates(self) -> List<Replicate> {
+  var waiting = List<Replicate>()
+  for position in @first_recent()..@entries.size {
+    if @entries[position].event is :weighed(weighing) {
+      waiting.push(Replicate { number: position + 1, concentration: weighing.concentration })
+    }
+  }
+
+  waiting
+}
+
 // Returns the entry for work that was done at `at`, or fails with the reason to refuse it.
 pub fn Titrant.decide(self, request: Request, at: Moment, now: Moment) -> Entry fails Refusal {
   claim if succeeds {
@@ -45,6 +83,13 @@ pub fn Titrant.decide(self, request: Request, at: Moment, now: Moment) -> Entry 
     fails and titration.concentration never called
   }
 
+  // A standardization is the mean of the replicates that were kept, and there are three or more.
+  claim if succeeds and result.event is :standardized(new) {
+    kept = new.screening.kept
+    total = kept.sum(replicate => replicate.concentration.units)
+    kept.size >= 3 and is_rounded_quotient(new.concentration.units, total, kept.size, :half_even)
+  }
+
   if at > now { fail Refusal.in_future }
   if not @can_log_at(at) {
     fail Refusal.before_latest_entry(@entries[@entries.size - 1].at)
@@ -52,6 +97,7 @@ pub fn Titrant.decide(self, request: Request, at: Moment, now: Moment) -> Entry 
 
   event: Event = match request {
     :weigh(mass, volume) => :weighed(@weigh(mass, volume))
+    :standardize => :standardized(@standardize(at))
   }
 
   Entry { at, entered: now, event }
@@ -67,4 +113,16 @@ fn Titrant.weigh(self, micrograms: Int, microlitres: Int) -> Weighing {
   concentration = titration.concentration(mass, volume, @standard.equivalent_mass)
     else fail Refusal.concentration_out_of_range
   Weighing { mass, volume, concentration }
+}
+
+fn Titrant.standardize(self, at: Moment) -> Standardization {
+  waiting = @waiting_replicates()
+  if waiting.size < grubbs.min_replicates { fail Refusal.too_few_replicates(waiting.size) }
+
+  // There would be no time to interpolate over.
+  if @current() is some(previous) and previous.at == at { fail Refusal.same_time_as_previous }
+
+  screening = grubbs.screen(waiting)
+  concentration = titration.mean(screening.kept.map(replicate => replicate.concentration))
+  Standardization { concentration, screening }
 }

@@ -37,3 +37,31 @@ test "entries go forward in time, and no further than now" {
   expect titrant.log(1001, :weigh(1, 1)) fails :in_future
   _ = titrant.log(1000, :weigh(1, 1))
 }
+
+// Weighs these masses, and standardizes at the same hour.
+fn Titrant.standardize_with(edit self, at_hour: Int, masses: [Int]) -> Standardization {
+  for mass in masses { _ = @log(at_hour, :weigh(mass, 25_000)) }
+  :standardized(new) = @log(at_hour, :standardize) else panic("that's what was asked for")
+  new
+}
+
+test "a standardization is the mean without the outlier" {
+  var titrant = fresh()
+  new = titrant.standardize_with(1, [250_000, 260_000, 250_250, 250_500])
+  expect new.screening.kept.map(replicate => replicate.number) == [1, 3, 4]
+  expect titrant.current() == Point { at: hour(1), concentration: 0.1001 }
+}
+
+test "each standardization needs three replicates of its own" {
+  var titrant = fresh()
+  expect titrant.log(1, :standardize) fails :too_few_replicates(0)
+  _ = titrant.standardize_with(1, [250_000, 250_000, 250_000])
+  expect titrant.standardize_with(2, [500_000, 500_000]) fails :too_few_replicates(2)
+  expect titrant.standardize_with(2, [500_000]).concentration == 0.2
+}
+
+test "two standardizations can't have the same time" {
+  var titrant = fresh()
+  _ = titrant.standardize_with(1, [1, 1, 1])
+  expect titrant.standardize_with(1, [1, 1, 1]) fails :same_time_as_previous
+}
