@@ -20,6 +20,7 @@ type Command =
   | add(titrant: Label, Add)                                        // start a titrant's history
   | weigh(titrant: Label, micrograms: Int, microlitres: Int, When)  // record a replicate
   | standardize(titrant: Label, When)                               // record the replicates' mean
+  | assay(titrant: Label, sample: Label, microlitres: Int, When)    // log an assay
   | audit(titrant: Label)                                           // print every entry
 
 data Add {
@@ -55,6 +56,7 @@ fn run(folder: Path, command: Command) -> Text {
     }
     :weigh(name, mass, volume, when) => log(folder, name, :weigh(mass, volume), when)
     :standardize(name, when) => log(folder, name, :standardize, when)
+    :assay(name, sample, volume, when) => log(folder, name, :assay(sample, volume), when)
     :audit(name) => reports.audit(name, storage.load(folder).titrant(name))
   }
 }

@@ -127,3 +127,15 @@ test "a standardization shows each pass of Grubbs's test" with scenarios {
       """
   })
 }
+
+test "an assay is logged against the latest standardization" with scenarios {
+  with_titrant(() => {
+    expect run_command("assay NaOH vinegar 18420")
+      == refused("the titrant hasn't been standardized yet")
+    _ = ok(weigh_all([250_000, 250_250, 250_500], "2027-01-04T09:00:00Z"))
+    expect run_command("assay NaOH vinegar 0") == refused("the volume has to be more than zero")
+    expect ok("assay NaOH 'vinegar 7' 18420 --at 2027-01-04T15:00:00Z")
+      == "#5 2027-01-04T15:00:00Z assay of vinegar 7: 18420 µL, 0.10010000 mol/L, 1843.842 µmol\n"
+    expect ok("assay NaOH sea 9223372036854775807").ends_with(" 923259540889163058.281 µmol\n")
+  })
+}

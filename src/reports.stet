@@ -3,6 +3,7 @@ import time
 import journal/records { Standard, Standardization }
 import journal/titrants { Refusal, Titrant }
 import statistics/grubbs { Pass }
+import statistics/titration { Concentration, Microlitres }
 
 pub fn heading(name: Str, standard: Standard) -> Text {
   grams = standard.equivalent_mass.text().without_trailing_zeros()
@@ -27,6 +28,8 @@ pub fn describe(titrant: Titrant, number: Int) -> Text {
     :weighed(weighing) =>
       "replicate: {weighing.mass} µg, {weighing.volume} µL, {weighing.concentration} mol/L\n"
     :standardized(standardization) => describe_standardization(standardization)
+    :assayed(assay) =>
+      "assay of {assay.sample}: {assay.volume} µL, {result(assay.volume, assay.concentration)}\n"
   }
 
   "#{number} {timestamp(entry.at)} {details}"
@@ -50,6 +53,15 @@ fn describe_pass(pass: Pass) -> Text {
   "  Grubbs's test of {pass.size}: {scores}, {verdict}\n"
 }
 
+fn result(volume: Microlitres, concentration: Concentration) -> Text {
+  "{concentration} mol/L, {micromoles(volume, concentration)} µmol"
+}
+
+fn micromoles(volume: Microlitres, concentration: Concentration) -> Text {
+  nanomoles = titration.nanomoles(volume, concentration)
+  "{nanomoles / 1000}.{Int(nanomoles % 1000).zero_pad(3)}"
+}
+
 pub fn explain(refusal: Refusal) -> Text {
   match refusal {
     :mass_not_positive => "the mass has to be more than zero"
@@ -58,6 +70,7 @@ pub fn explain(refusal: Refusal) -> Text {
       "that mass and volume give a concentration too small or too large to record"
     :too_few_replicates(count) => "a standardization needs {grubbs.min_replicates} replicates, and the titrant has {count} waiting"
     :same_time_as_previous => "a standardization has to be later than the previous one"
+    :not_standardized => "the titrant hasn't been standardized yet"
     :in_future => "that time is in the future"
     :before_latest_entry(at) => "that's earlier than the titrant's latest entry, at {timestamp(at)}"
   }

@@ -19,10 +19,13 @@ pub data Standard { name: Label, equivalent_mass: EquivalentMass }
 
 pub data Weighing { mass: Micrograms, volume: Microlitres, concentration: Concentration }
 
+// `concentration` is the one that was in force when the assay was logged.
+pub data Assay { sample: Label, volume: Microlitres, concentration: Concentration }
+
 // Its replicates are known by the numbers of their entries.
 pub data Standardization { concentration: Concentration, screening: Screening }
 
-pub type Event = weighed(Weighing) | standardized(Standardization)
+pub type Event = weighed(Weighing) | standardized(Standardization) | assayed(Assay)
 
 // `at` is when the work was done. `entered` is when it was recorded, which may be later.
 pub data Entry { at: Moment, entered: Moment, event: Event }

@@ -6,7 +6,7 @@ import big { is_rounded_quotient }
 import statistics/drift { Point }
 import statistics/grubbs { Replicate }
 import statistics/titration { Micrograms, Microlitres }
-import ./records { Entry, Event, Standard, Standardization, Weighing }
+import ./records { Assay, Entry, Event, Label, Standard, Standardization, Weighing }
 
 pub type Titrant { pub readonly standard: Standard, pub readonly entries: List<Entry> = [] }
   claim every later in 0..@entries.size {
@@ -14,7 +14,7 @@ pub type Titrant { pub readonly standard: Standard, pub readonly entries: List<E
   }
 
 // What an analyst asks to record, before any of it has been checked.
-pub type Request = weigh(mass: Int, volume: Int) | standardize
+pub type Request = weigh(mass: Int, volume: Int) | standardize | assay(sample: Label, volume: Int)
 
 pub type Refusal =
   | mass_not_positive
@@ -22,6 +22,7 @@ pub type Refusal =
   | concentration_out_of_range
   | too_few_replicates(Int)
   | same_time_as_previous
+  | not_standardized
   | in_future
   | before_latest_entry(at: Moment)
 
@@ -98,6 +99,7 @@ pub fn Titrant.decide(self, request: Request, at: Moment, now: Moment) -> Entry 
   event: Event = match request {
     :weigh(mass, volume) => :weighed(@weigh(mass, volume))
     :standardize => :standardized(@standardize(at))
+    :assay(sample, volume) => :assayed(@assay(sample, volume))
   }
 
   Entry { at, entered: now, event }
@@ -125,4 +127,10 @@ fn Titrant.standardize(self, at: Moment) -> Standardization {
   screening = grubbs.screen(waiting)
   concentration = titration.mean(screening.kept.map(replicate => replicate.concentration))
   Standardization { concentration, screening }
+}
+
+fn Titrant.assay(self, sample: Label, microlitres: Int) -> Assay {
+  volume = Microlitres.of(microlitres) else fail Refusal.volume_not_positive
+  current = @current() else fail Refusal.not_standardized
+  Assay { sample, volume, concentration: current.concentration }
 }

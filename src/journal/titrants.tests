@@ -65,3 +65,13 @@ test "two standardizations can't have the same time" {
   _ = titrant.standardize_with(1, [1, 1, 1])
   expect titrant.standardize_with(1, [1, 1, 1]) fails :same_time_as_previous
 }
+
+test "an assay takes the latest concentration, and needs one" {
+  var titrant = fresh()
+  expect titrant.log(0, :assay("lot 1", 100)) fails :not_standardized
+  _ = titrant.standardize_with(1, [250_000, 250_000, 250_000])
+  _ = titrant.standardize_with(2, [500_000, 500_000, 500_000])
+  expect titrant.log(3, :assay("lot 1", each(0, -1))) fails :volume_not_positive
+  expect titrant.log(3, :assay("lot 1", 100))
+    == :assayed(Assay { sample: "lot 1", volume: 100, concentration: 0.2 })
+}

@@ -26,3 +26,5 @@ test "the mean of the largest concentrations doesn't overflow" {
 }
 
 expect mean([0.1001, 0.1002, 0.1006]) == 0.1003
+expect nanomoles(25_000, 0.1) == 2_500_000
+expect nanomoles(18_420, 0.10010193) == 1_843_878
