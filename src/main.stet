@@ -17,11 +17,11 @@ data Options {
 }
 
 type Command =
-  | add(titrant: Label, Add)                                        // start a titrant's history
+  | add(titrant: Label, Add)  // start a titrant's history
   | weigh(titrant: Label, micrograms: Int, microlitres: Int, When)  // record a replicate
-  | standardize(titrant: Label, When)                               // record the replicates' mean
-  | assay(titrant: Label, sample: Label, microlitres: Int, When)    // log an assay
-  | audit(titrant: Label)                                           // print every entry
+  | standardize(titrant: Label, When)  // record the mean, and correct assays
+  | assay(titrant: Label, sample: Label, microlitres: Int, When)  // log an assay
+  | audit(titrant: Label)  // print every entry
 
 data Add {
   standard: Label,                  // the primary standard's name

@@ -139,3 +139,20 @@ test "an assay is logged against the latest standardization" with scenarios {
     expect ok("assay NaOH sea 9223372036854775807").ends_with(" 923259540889163058.281 µmol\n")
   })
 }
+
+test "an audit shows an assay as it was logged, and its correction" with scenarios {
+  with_titrant(() => {
+    _ = ok(weigh_all([250_000, 250_000, 250_000], "2027-01-01T09:00:00Z"))
+    assay = ok("assay NaOH vinegar 20000 --at 2027-01-02T09:00:00Z")
+    standardize = weigh_all([240_000, 240_000, 240_000], "2027-01-05T09:00:00Z")
+    before = ok("audit NaOH")
+    standardization = ok(standardize)
+    expect standardization == """
+      #9 2027-01-05T09:00:00Z standardized: 0.09600000 mol/L, the mean of #6 #7 #8
+        Grubbs's test of 3: G = 0.000000 for #6, critical 1.154305, no outlier
+        corrected #5 from 0.10000000 mol/L, 2000.000 µmol to 0.09900000 mol/L, 1980.000 µmol
+
+      """
+    expect before.contains(assay) and ok("audit NaOH").starts_with(before + standardization)
+  })
+}

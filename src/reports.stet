@@ -1,6 +1,6 @@
 // The text that the command prints.
 import time
-import journal/records { Standard, Standardization }
+import journal/records { Correction, Standard, Standardization }
 import journal/titrants { Refusal, Titrant }
 import statistics/grubbs { Pass }
 import statistics/titration { Concentration, Microlitres }
@@ -27,7 +27,7 @@ pub fn describe(titrant: Titrant, number: Int) -> Text {
   details = match entry.event {
     :weighed(weighing) =>
       "replicate: {weighing.mass} µg, {weighing.volume} µL, {weighing.concentration} mol/L\n"
-    :standardized(standardization) => describe_standardization(standardization)
+    :standardized(standardization) => describe_standardization(titrant, standardization)
     :assayed(assay) =>
       "assay of {assay.sample}: {assay.volume} µL, {result(assay.volume, assay.concentration)}\n"
   }
@@ -35,10 +35,14 @@ pub fn describe(titrant: Titrant, number: Int) -> Text {
   "#{number} {timestamp(entry.at)} {details}"
 }
 
-fn describe_standardization(standardization: Standardization) -> Text {
+fn describe_standardization(titrant: Titrant, standardization: Standardization) -> Text {
   kept = standardization.screening.kept.map(replicate => "#{replicate.number}").join(" ")
   var text = "standardized: {standardization.concentration} mol/L, the mean of {kept}\n"
   for pass in standardization.screening.passes { text.add(describe_pass(pass)) }
+  for correction in standardization.corrections {
+    text.add(describe_correction(titrant, correction))
+  }
+
   text
 }
 
@@ -51,6 +55,14 @@ fn describe_pass(pass: Pass) -> Text {
 
   scores = "G = {pass.score} for #{pass.suspect.number}, critical {pass.critical}"
   "  Grubbs's test of {pass.size}: {scores}, {verdict}\n"
+}
+
+fn describe_correction(titrant: Titrant, correction: Correction) -> Text {
+  :assayed(assay) =
+    titrant.entries[correction.assay - 1].event else panic("a correction names an assay")
+  original = result(assay.volume, assay.concentration)
+  corrected = result(assay.volume, correction.concentration)
+  "  corrected #{correction.assay} from {original} to {corrected}\n"
 }
 
 fn result(volume: Microlitres, concentration: Concentration) -> Text {

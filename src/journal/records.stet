@@ -22,8 +22,15 @@ pub data Weighing { mass: Micrograms, volume: Microlitres, concentration: Concen
 // `concentration` is the one that was in force when the assay was logged.
 pub data Assay { sample: Label, volume: Microlitres, concentration: Concentration }
 
-// Its replicates are known by the numbers of their entries.
-pub data Standardization { concentration: Concentration, screening: Screening }
+// The concentration that an assay should have used. The assay's own entry stays as it was.
+pub data Correction { assay: Int, concentration: Concentration }
+
+// Its replicates and assays are known by the numbers of their entries.
+pub data Standardization {
+  concentration: Concentration,
+  screening: Screening,
+  corrections: List<Correction>,
+}
 
 pub type Event = weighed(Weighing) | standardized(Standardization) | assayed(Assay)
 

@@ -6,7 +6,7 @@ import big { is_rounded_quotient }
 import statistics/drift { Point }
 import statistics/grubbs { Replicate }
 import statistics/titration { Micrograms, Microlitres }
-import ./records { Assay, Entry, Event, Label, Standard, Standardization, Weighing }
+import ./records { Assay, Correction, Entry, Event, Label, Standard, Standardization, Weighing }
 
 pub type Titrant { pub readonly standard: Standard, pub readonly entries: List<Entry> = [] }
   claim every later in 0..@entries.size {
@@ -57,6 +57,14 @@ fn Titrant.first_recent(self) -> Int {
 
 // Returns what the latest standardization found.
 pub fn Titrant.current(self) -> Point? {
+  claim (result is none) == @entries.all(entry => entry.event is not :standardized(_))
+  claim every position, entry in @entries {
+    if entry.event is :standardized(latest)
+        and (position == @entries.size - 1 or @is_recent(position + 1)) {
+      result == Point { at: entry.at, concentration: latest.concentration }
+    }
+  }
+
   entry = try @entries.get(@first_recent() - 1)
   :standardized(latest) = entry.event else panic("recent entries follow a standardization")
   Point { at: entry.at, concentration: latest.concentration }
@@ -91,6 +99,17 @@ pub fn Titrant.decide(self, request: Request, at: Moment, now: Moment) -> Entry 
     kept.size >= 3 and is_rounded_quotient(new.concentration.units, total, kept.size, :half_even)
   }
 
+  claim if succeeds and result.event is :standardized(new) {
+    if @current() is some(previous) {
+      @corrects_recent_assays(new.corrections, previous, Point {
+        at,
+        concentration: new.concentration,
+      })
+    } else {
+      new.corrections.is_empty()
+    }
+  }
+
   if at > now { fail Refusal.in_future }
   if not @can_log_at(at) {
     fail Refusal.before_latest_entry(@entries[@entries.size - 1].at)
@@ -118,15 +137,62 @@ fn Titrant.weigh(self, micrograms: Int, microlitres: Int) -> Weighing {
 }
 
 fn Titrant.standardize(self, at: Moment) -> Standardization {
+  require @can_log_at(at)
+
   waiting = @waiting_replicates()
   if waiting.size < grubbs.min_replicates { fail Refusal.too_few_replicates(waiting.size) }
 
-  // There would be no time to interpolate over.
-  if @current() is some(previous) and previous.at == at { fail Refusal.same_time_as_previous }
-
   screening = grubbs.screen(waiting)
   concentration = titration.mean(screening.kept.map(replicate => replicate.concentration))
-  Standardization { concentration, screening }
+  previous = @current() else return Standardization { concentration, screening, corrections: [] }
+
+  // There's no span to interpolate over.
+  if previous.at == at { fail Refusal.same_time_as_previous }
+
+  corrections = @corrections(previous, Point { at, concentration })
+  Standardization { concentration, screening, corrections }
+}
+
+// Whether each assay between the two standardizations is corrected once, and nothing else is.
+spec fn Titrant.corrects_recent_assays(
+  self,
+  corrections: [Correction],
+  previous: Point,
+  new: Point,
+) -> Bool {
+  only_those = every correction in corrections {
+    @is_recent(correction.assay - 1)
+      and @entries[correction.assay - 1].event is :assayed(_)
+      and previous.at <= @entries[correction.assay - 1].at <= new.at
+      and drift.is_interpolated(
+        correction.concentration,
+        previous,
+        new,
+        @entries[correction.assay - 1].at,
+      )
+  }
+
+  all_of_them = every position, entry in @entries {
+    if @is_recent(position) and entry.event is :assayed(_) {
+      corrections.count(correction => correction.assay == position + 1) == 1
+    }
+  }
+
+  only_those and all_of_them
+}
+
+fn Titrant.corrections(self, previous: Point, new: Point) -> List<Correction> {
+  claim if @current() == previous { @corrects_recent_assays(result, previous, new) }
+
+  var corrections = List<Correction>()
+  for position in @first_recent()..@entries.size {
+    entry = @entries[position]
+    if entry.event is not :assayed(_) { continue }
+    concentration = drift.interpolate(previous, new, entry.at)
+    corrections.push(Correction { assay: position + 1, concentration })
+  }
+
+  corrections
 }
 
 fn Titrant.assay(self, sample: Label, microlitres: Int) -> Assay {

@@ -75,3 +75,32 @@ test "an assay takes the latest concentration, and needs one" {
   expect titrant.log(3, :assay("lot 1", 100))
     == :assayed(Assay { sample: "lot 1", volume: 100, concentration: 0.2 })
 }
+
+test "a standardization corrects only the assays since the previous one" {
+  var titrant = fresh()
+  expect titrant.standardize_with(0, [250_000, 250_000, 250_000]).corrections.is_empty()
+  _ = titrant.log(1, :assay("a", 100))
+  _ = titrant.log(3, :assay("b", 100))
+  expect titrant.standardize_with(4, [240_000, 240_000, 240_000]).corrections == [
+    Correction { assay: 5, concentration: 0.099 },
+    Correction { assay: 6, concentration: 0.097 },
+  ]
+
+  _ = titrant.log(5, :assay("c", 100))
+  expect titrant.standardize_with(6, [250_000, 250_000, 250_000]).corrections
+    == [Correction { assay: 11, concentration: 0.098 }]
+  expect titrant.standardize_with(7, [250_000, 250_000, 250_000]).corrections.is_empty()
+}
+
+test "the journal's order places an assay that has a standardization's time" {
+  var titrant = fresh()
+  _ = titrant.standardize_with(0, [250_000, 250_000, 250_000])
+  _ = titrant.log(0, :assay("just after the first", 100))
+  _ = titrant.log(1, :assay("just before the second", 100))
+  expect titrant.standardize_with(1, [500_000, 500_000, 500_000]).corrections
+    == [Correction { assay: 5, concentration: 0.1 }, Correction { assay: 6, concentration: 0.2 }]
+
+  _ = titrant.log(1, :assay("just after the second", 100))
+  expect titrant.standardize_with(2, [750_000, 750_000, 750_000]).corrections
+    == [Correction { assay: 11, concentration: 0.2 }]
+}
