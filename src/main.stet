@@ -21,6 +21,8 @@ type Command =
   | weigh(titrant: Label, micrograms: Int, microlitres: Int, When)  // record a replicate
   | standardize(titrant: Label, When)  // record the mean, and correct assays
   | assay(titrant: Label, sample: Label, microlitres: Int, When)  // log an assay
+  | list  // print each titrant's concentration
+  | results(titrant: Label)  // print original and corrected assays
   | audit(titrant: Label)  // print every entry
 
 data Add {
@@ -57,6 +59,8 @@ fn run(folder: Path, command: Command) -> Text {
     :weigh(name, mass, volume, when) => log(folder, name, :weigh(mass, volume), when)
     :standardize(name, when) => log(folder, name, :standardize, when)
     :assay(name, sample, volume, when) => log(folder, name, :assay(sample, volume), when)
+    :list => reports.list(storage.load(folder))
+    :results(name) => reports.results(storage.load(folder).titrant(name))
     :audit(name) => reports.audit(name, storage.load(folder).titrant(name))
   }
 }

@@ -156,3 +156,43 @@ test "an audit shows an assay as it was logged, and its correction" with scenari
     expect before.contains(assay) and ok("audit NaOH").starts_with(before + standardization)
   })
 }
+
+test "results show both values, and one titrant's drift doesn't touch another's" with scenarios {
+  with_titrant(() => {
+    _ = ok("add HCl --standard base --equivalent-mass 50")
+    for _ in 0..3 { _ = ok("weigh HCl 250000 25000 --at 2027-01-01T09:00:00Z") }
+    _ = ok("standardize HCl --at 2027-01-01T09:00:00Z")
+    _ = ok("assay HCl soda 500 --at 2027-01-02T09:00:00Z")
+
+    _ = ok(weigh_all([250_000, 250_000, 250_000], "2027-01-01T09:00:00Z"))
+    _ = ok("assay NaOH vinegar 20000 --at 2027-01-02T09:00:00Z")
+    _ = ok(weigh_all([240_000, 240_000, 240_000], "2027-01-05T09:00:00Z"))
+    _ = ok("assay NaOH wine 5000 --at 2027-01-06T09:00:00Z")
+
+    expect ok("results NaOH") == """
+      entry  time                  sample      µL       mol/L      µmol  corrected mol/L  corrected µmol
+      #5     2027-01-02T09:00:00Z  vinegar  20000  0.10000000  2000.000       0.09900000        1980.000
+      #10    2027-01-06T09:00:00Z  wine      5000  0.09600000   480.000                -               -
+
+      """
+    expect ok("results HCl") == """
+      entry  time                  sample   µL       mol/L     µmol  corrected mol/L  corrected µmol
+      #5     2027-01-02T09:00:00Z  soda    500  0.20000000  100.000                -               -
+
+      """
+  })
+}
+
+test "the list shows where each titrant stands" with scenarios {
+  with_titrant(() => {
+    _ = ok("add HCl --standard base --equivalent-mass 50")
+    _ = ok("weigh HCl 250000 25000")
+    _ = ok(weigh_all([250_000, 250_000, 250_000], "2027-01-01T09:00:00Z"))
+    expect ok("list") == """
+      titrant  mol/L       standardized          replicates waiting
+      NaOH     0.10000000  2027-01-01T09:00:00Z  0
+      HCl      -           never                 1
+
+      """
+  })
+}

@@ -1,5 +1,7 @@
 // The text that the command prints.
+import journal { Journal }
 import time
+import unicode
 import journal/records { Correction, Standard, Standardization }
 import journal/titrants { Refusal, Titrant }
 import statistics/grubbs { Pass }
@@ -8,6 +10,42 @@ import statistics/titration { Concentration, Microlitres }
 pub fn heading(name: Str, standard: Standard) -> Text {
   grams = standard.equivalent_mass.text().without_trailing_zeros()
   "{name}, standardized against {standard.name} at {grams} g/mol\n"
+}
+
+// Returns a table of the titrants as they stand.
+pub fn list(loaded: Journal) -> Text {
+  var rows: List<List<Text>> = [["titrant", "mol/L", "standardized", "replicates waiting"]]
+  for name, titrant in loaded.titrants {
+    waiting = "{titrant.waiting_replicates().size}"
+    rows.push(match titrant.current() {
+      some(current) => [name, "{current.concentration}", timestamp(current.at), waiting]
+      none => [name, "-", "never", waiting]
+    })
+  }
+
+  unicode.format_table(rows, [])
+}
+
+// Returns a table of a titrant's assays, with their original and corrected values side by side.
+pub fn results(titrant: Titrant) -> Text {
+  corrected = titrant.corrected_concentrations()
+  var rows: List<List<Text>> = [
+    ["entry", "time", "sample", "µL", "mol/L", "µmol", "corrected mol/L", "corrected µmol"],
+  ]
+  for position, entry in titrant.entries {
+    :assayed(assay) = entry.event else continue
+    var row: List<Text> = ["#{position + 1}", timestamp(entry.at), assay.sample, "{assay.volume}"]
+    row += result_cells(assay.volume, assay.concentration)
+    row += result_cells(assay.volume, corrected.get(position + 1))
+    rows.push(row)
+  }
+
+  unicode.format_table(rows, [:left, :left, :left, :right, :right, :right, :right, :right])
+}
+
+fn result_cells(volume: Microlitres, concentration: Concentration?) -> List<Text> {
+  known = concentration else return ["-", "-"]
+  ["{known}", micromoles(volume, known)]
 }
 
 // Returns a titrant's whole history.

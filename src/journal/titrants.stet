@@ -5,7 +5,7 @@ pub module
 import big { is_rounded_quotient }
 import statistics/drift { Point }
 import statistics/grubbs { Replicate }
-import statistics/titration { Micrograms, Microlitres }
+import statistics/titration { Concentration, Micrograms, Microlitres }
 import ./records { Assay, Correction, Entry, Event, Label, Standard, Standardization, Weighing }
 
 pub type Titrant { pub readonly standard: Standard, pub readonly entries: List<Entry> = [] }
@@ -80,6 +80,19 @@ pub fn Titrant.waiting_replicates(self) -> List<Replicate> {
   }
 
   waiting
+}
+
+// Returns each corrected concentration, by the number of its assay.
+pub fn Titrant.corrected_concentrations(self) -> Map<Int, Concentration> {
+  var corrected = Map<Int, Concentration>()
+  for entry in @entries {
+    :standardized(standardization) = entry.event else continue
+    for correction in standardization.corrections {
+      corrected[correction.assay] = correction.concentration
+    }
+  }
+
+  corrected
 }
 
 // Returns the entry for work that was done at `at`, or fails with the reason to refuse it.
