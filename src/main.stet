@@ -19,6 +19,7 @@ data Options {
 type Command =
   | add(titrant: Label, Add)  // start a titrant's history
   | weigh(titrant: Label, micrograms: Int, microlitres: Int, When)  // record a replicate
+  | void(titrant: Label, entry: Int, reason: Label, When)  // set a mistaken replicate aside
   | standardize(titrant: Label, When)  // record the mean, and correct assays
   | assay(titrant: Label, sample: Label, microlitres: Int, When)  // log an assay
   | list  // print each titrant's concentration
@@ -57,6 +58,7 @@ fn run(folder: Path, command: Command) -> Text {
       reports.heading(name, standard)
     }
     :weigh(name, mass, volume, when) => log(folder, name, :weigh(mass, volume), when)
+    :void(name, number, reason, when) => log(folder, name, :void(number, reason), when)
     :standardize(name, when) => log(folder, name, :standardize, when)
     :assay(name, sample, volume, when) => log(folder, name, :assay(sample, volume), when)
     :list => reports.list(storage.load(folder))

@@ -196,3 +196,14 @@ test "the list shows where each titrant stands" with scenarios {
       """
   })
 }
+
+test "a voided replicate stays in the audit" with scenarios {
+  with_titrant(() => {
+    replicate = ok("weigh NaOH 25000 25000")
+    expect to_the_second(ok("void NaOH 1 'a digit is missing'"))
+      == "#2 2027-01-07T12:00:00Z voided #1: a digit is missing\n"
+    expect run_command("void NaOH 1 again")
+      == refused("#1 isn't a replicate that's waiting to be used")
+    expect ok("audit NaOH").contains(replicate)
+  })
+}

@@ -65,6 +65,7 @@ pub fn describe(titrant: Titrant, number: Int) -> Text {
   details = match entry.event {
     :weighed(weighing) =>
       "replicate: {weighing.mass} µg, {weighing.volume} µL, {weighing.concentration} mol/L\n"
+    :voided(replicate, reason) => "voided #{replicate}: {reason}\n"
     :standardized(standardization) => describe_standardization(titrant, standardization)
     :assayed(assay) =>
       "assay of {assay.sample}: {assay.volume} µL, {result(assay.volume, assay.concentration)}\n"
@@ -118,6 +119,7 @@ pub fn explain(refusal: Refusal) -> Text {
     :volume_not_positive => "the volume has to be more than zero"
     :concentration_out_of_range =>
       "that mass and volume give a concentration too small or too large to record"
+    :not_waiting(number) => "#{number} isn't a replicate that's waiting to be used"
     :too_few_replicates(count) => "a standardization needs {grubbs.min_replicates} replicates, and the titrant has {count} waiting"
     :same_time_as_previous => "a standardization has to be later than the previous one"
     :not_standardized => "the titrant hasn't been standardized yet"

@@ -32,7 +32,11 @@ pub data Standardization {
   corrections: List<Correction>,
 }
 
-pub type Event = weighed(Weighing) | standardized(Standardization) | assayed(Assay)
+pub type Event =
+  | weighed(Weighing)
+  | standardized(Standardization)
+  | assayed(Assay)
+  | voided(replicate: Int, reason: Label)
 
 // `at` is when the work was done. `entered` is when it was recorded, which may be later.
 pub data Entry { at: Moment, entered: Moment, event: Event }

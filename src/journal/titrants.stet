@@ -14,12 +14,17 @@ pub type Titrant { pub readonly standard: Standard, pub readonly entries: List<E
   }
 
 // What an analyst asks to record, before any of it has been checked.
-pub type Request = weigh(mass: Int, volume: Int) | standardize | assay(sample: Label, volume: Int)
+pub type Request =
+  | weigh(mass: Int, volume: Int)
+  | standardize
+  | assay(sample: Label, volume: Int)
+  | void(replicate: Int, reason: Label)
 
 pub type Refusal =
   | mass_not_positive
   | volume_not_positive
   | concentration_out_of_range
+  | not_waiting(replicate: Int)
   | too_few_replicates(Int)
   | same_time_as_previous
   | not_standardized
@@ -72,10 +77,19 @@ pub fn Titrant.current(self) -> Point? {
 
 // Returns the replicates that the next standardization will use.
 pub fn Titrant.waiting_replicates(self) -> List<Replicate> {
+  claim every replicate in result {
+    @is_recent(replicate.number - 1)
+      and @entries[replicate.number - 1].event is :weighed(weighing)
+      and replicate.concentration == weighing.concentration
+  }
+
   var waiting = List<Replicate>()
   for position in @first_recent()..@entries.size {
-    if @entries[position].event is :weighed(weighing) {
-      waiting.push(Replicate { number: position + 1, concentration: weighing.concentration })
+    match @entries[position].event {
+      :weighed(weighing) =>
+        waiting.push(Replicate { number: position + 1, concentration: weighing.concentration })
+      :voided(number, _) => waiting.retain(replicate => replicate.number != number)
+      :standardized(_) | :assayed(_) => {}
     }
   }
 
@@ -130,6 +144,11 @@ pub fn Titrant.decide(self, request: Request, at: Moment, now: Moment) -> Entry 
 
   event: Event = match request {
     :weigh(mass, volume) => :weighed(@weigh(mass, volume))
+    :void(number, reason) => {
+      is_waiting = @waiting_replicates().any(replicate => replicate.number == number)
+      if not is_waiting { fail Refusal.not_waiting(number) }
+      :voided(number, reason)
+    }
     :standardize => :standardized(@standardize(at))
     :assay(sample, volume) => :assayed(@assay(sample, volume))
   }

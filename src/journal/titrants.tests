@@ -104,3 +104,14 @@ test "the journal's order places an assay that has a standardization's time" {
   expect titrant.standardize_with(2, [750_000, 750_000, 750_000]).corrections
     == [Correction { assay: 11, concentration: 0.2 }]
 }
+
+test "a voided replicate is left out, and only a waiting one can be voided" {
+  var titrant = fresh()
+  _ = titrant.log(1, :weigh(25_000, 25_000))
+  expect titrant.log(1, :void(each(0, 2, Int.min_value()), "typo")) fails :not_waiting(_)
+  expect titrant.log(1, :void(1, "typo")) == :voided(1, "typo")
+  expect titrant.log(1, :void(1, "typo")) fails :not_waiting(1)
+  expect titrant.standardize_with(1, [250_000, 250_000]) fails :too_few_replicates(2)
+  expect titrant.standardize_with(1, [250_000]).concentration == 0.1
+  expect titrant.log(1, :void(3, "too late")) fails :not_waiting(3)
+}
