@@ -1,3 +1,6 @@
+import bytes
+import ./records { Event }
+
 const phthalate = Standard { name: "KHP", equivalent_mass: 204.2212 }
 
 test "a titrant is added once, before anything is logged against it" {
@@ -27,4 +30,116 @@ test "a record that can't follow the others isn't applied" {
 test "a label is one line that isn't blank" {
   expect records.is_label("NaOH 0.1 M, lot µ7")
   expect not records.is_label(each("", " ", "\u{a0}", "a\nb", "a\tb", "\u{1b}[2J", "a\u{202e}b"))
+}
+
+// The rest of this file compares the journal with a plain model of the spec. The model leaves the
+// choice of outliers to the journal, since grubbs.tests checks that.
+type Name = acid | base
+type Minutes = Int where 0 <= it <= 3
+type Action = weigh(u8) | void_oldest | assay | weigh_three_and_standardize(u8, u8, u8)
+data Step { name: Name, wait: Minutes, action: Action }
+
+data ModelAssay { number: Int, minute: Int, original: Int, corrected: Int? = none }
+
+// Concentrations are in units of 10⁻⁸ mol/L.
+data Model {
+  entry_count: Int = 0,
+  waiting: List<(Int, Int)> = [],  // Each has its number and its concentration.
+  latest: (Int, Int)? = none,      // This has its minute and its concentration.
+  assays: List<ModelAssay> = [],
+}
+
+fn nearest(dividend: Int, divisor: Int) -> Int {
+  dividend.mul_div(1, divisor, :half_even) else panic("the divisor is positive")
+}
+
+// Logs a request by way of its saved bytes, or returns none if it's refused.
+fn Journal.try_log(edit self, name: Label, minute: Int, request: Request) -> Event? {
+  at = Moment.from_seconds(minute * 60)
+  record = @log(name, request, at, at) catch _ { return none }
+  expect @apply(bytes.try_decode<Record>(bytes.encode(record)) else panic("it reads back"))
+  @titrant(name).entries.last()?.event
+}
+
+fn Model.weigh(edit self, edit real: Journal, name: Label, minute: Int, size: u8) {
+  mass = Int(size) * size
+  expect (real.try_log(name, minute, :weigh(mass, 1000)) is not none) == (mass > 0)
+  if mass == 0 { return }
+  @entry_count += 1
+  @waiting.push((@entry_count, nearest(mass * 100_000_000 * 10_000, 2_042_212 * 1000)))
+}
+
+fn Model.standardize(edit self, edit real: Journal, name: Label, minute: Int) {
+  event = real.try_log(name, minute, :standardize)
+  if @waiting.size < 3 or (@latest is some((then, _)) and then == minute) {
+    expect event is none
+    return
+  }
+
+  some(:standardized(new)) = event else panic("it should have been accepted")
+  for pass in new.screening.passes {
+    expect pass.size == @waiting.size
+    if pass.verdict is :dropped {
+      @waiting.retain(((number, _)) => number != pass.suspect.number)
+    }
+  }
+
+  mean = nearest(@waiting.sum(((_, units)) => units), @waiting.size)
+  expect new.concentration.units == mean
+  if @latest is some((then, was)) {
+    for edit assay in @assays {
+      if assay.corrected is not none { continue }
+      span = minute - then
+      assay.corrected = nearest(was * span + (mean - was) * (assay.minute - then), span)
+    }
+  }
+
+  @entry_count += 1
+  @waiting.clear()
+  @latest = (minute, mean)
+}
+
+fn Model.act(edit self, edit real: Journal, name: Label, minute: Int, action: Action) {
+  match action {
+    :weigh(size) => @weigh(edit real, name, minute, size)
+    :void_oldest => {
+      event = real.try_log(name, minute, :void(@waiting.first()?.0 else @entry_count, "typo"))
+      expect (event is none) == @waiting.is_empty()
+      if event is none { return }
+      @entry_count += 1
+      _ = @waiting.remove(0)
+    }
+    :assay => {
+      expect (real.try_log(name, minute, :assay("sample", 100)) is none) == (@latest is none)
+      (_, original) = @latest else return
+      @entry_count += 1
+      @assays.push(ModelAssay { number: @entry_count, minute, original })
+    }
+    :weigh_three_and_standardize(first, second, third) => {
+      for size in [first, second, third] { @weigh(edit real, name, minute, size) }
+      @standardize(edit real, name, minute)
+    }
+  }
+}
+
+test "the journal agrees with a plain model" (steps: List<Step>) {
+  var real = Journal(), models = [Model {}, Model {}], minute = 0
+  for name in Name.all { expect real.apply(real.add(name.name, phthalate)) }
+  for step in steps {
+    minute += step.wait
+    models[Int(step.name)].act(edit real, step.name.name, minute, step.action)
+  }
+
+  for name in Name.all {
+    model = models[Int(name)]
+    titrant = real.titrant(name.name)
+    corrected = titrant.corrected_concentrations()
+    expect titrant.entries.size == model.entry_count
+    expect corrected.size == model.assays.count(assay => assay.corrected is not none)
+    for assay in model.assays {
+      expect titrant.entries[assay.number - 1].event is :assayed(logged)
+        and logged.concentration.units == assay.original
+      expect corrected.get(assay.number)?.units == assay.corrected
+    }
+  }
 }
