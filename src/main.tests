@@ -1,6 +1,9 @@
 // These tests run the real main on a simulated machine.
 import time
-import server/scenarios { CommandResult, move_clock, read_file_bytes, run_command, start_command }
+import server/scenarios {
+  CommandResult, check_all_or_nothing, check_concurrent, move_clock, power_loss, read_file_bytes,
+  run_command, set_disk_fault, start_command, write_file,
+}
 
 // Runs a command that has to succeed, and returns what it printed.
 fn ok(arguments: Str) -> Text {
@@ -205,5 +208,80 @@ test "a voided replicate stays in the audit" with scenarios {
     expect run_command("void NaOH 1 again")
       == refused("#1 isn't a replicate that's waiting to be used")
     expect ok("audit NaOH").contains(replicate)
+  })
+}
+
+// Leaves NaOH with an assay to correct and four replicates waiting.
+fn with_history(scene: fn()) {
+  with_titrant(() => {
+    _ = ok(weigh_all([250_000, 250_000, 250_000], "2027-01-01T09:00:00Z"))
+    _ = ok("assay NaOH vinegar 20000 --at 2027-01-02T09:00:00Z")
+    _ = weigh_all([240_000, 240_100, 240_200, 240_300], "2027-01-05T09:00:00Z")
+    scene()
+  })
+}
+
+// Each kind of command. They give their times, so that their output doesn't depend on the clock.
+table Sample  | arguments: Str {
+  add         | "add HCl --standard base --equivalent-mass 50"
+  weigh       | "weigh NaOH 240400 25000 --at 2027-01-06T09:00:00Z"
+  void        | "void NaOH 6 typo --at 2027-01-06T09:00:00Z"
+  assay       | "assay NaOH wine 5000 --at 2027-01-06T09:00:00Z"
+  standardize | "standardize NaOH --at 2027-01-06T09:00:00Z"
+  results     | "results NaOH"
+}
+
+const views: List<Text> = ["list", "results NaOH"]
+
+test "a crash or a failing disk leaves an entry whole or absent" with scenarios {
+  command = each(Sample.add, :weigh, :void, :assay, :standardize)
+  with_history(() => check_all_or_nothing(command.arguments, reads: views))
+}
+
+test "a crash while the journal is being made leaves it usable" with scenarios {
+  scenarios.run(main, autostart: false, () => {
+    check_all_or_nothing(Sample.add.arguments, reads: ["list"])
+  })
+}
+
+test "two commands at once act as if one ran after the other" (first: Sample, second: Sample)
+    with scenarios {
+  with_history(() => check_concurrent(first.arguments, second.arguments, reads: views))
+}
+
+test "every recorded entry survives a power loss" with scenarios {
+  with_history(() => {
+    for command in Sample.all {
+      _ = ok(command.arguments)
+      before = ok("audit NaOH") + ok("list")
+      power_loss()
+      expect ok("audit NaOH") + ok("list") == before
+    }
+  })
+}
+
+test "a disk that fails is reported, and nothing is recorded" with scenarios {
+  with_history(() => {
+    before = ok("audit NaOH")
+    set_disk_fault(each(:full, :error))
+    failed = run_command(Sample.standardize.arguments)
+    expect failed.exit_code == 3 and failed.stdout == ""
+    set_disk_fault(:ok)
+    expect ok("audit NaOH") == before
+  })
+}
+
+test "a damaged journal is neither shown nor added to" with scenarios {
+  with_history(() => {
+    var saved = read_file_bytes("journal/records.0") else panic("the log is there")
+    at = saved.find_bytes("vinegar") else panic("the assay is in it")
+    saved[at] = 'w'
+    write_file("journal/records.0", saved)
+    for command in Sample.all {
+      failed = run_command(command.arguments)
+      expect failed.exit_code == 3 and failed.stdout == "" and failed.stderr.contains("damaged")
+    }
+
+    expect read_file_bytes("journal/records.0") == saved
   })
 }
