@@ -1,4 +1,6 @@
 // The command: reads the arguments, has the journal decide, and prints what was saved.
+must only panic explicitly
+
 import cli
 import error
 import io
@@ -7,8 +9,18 @@ import storage
 import system
 import journal/records { Label, Standard }
 import journal/titrants { Refusal, Request }
+import server/wal
 import statistics/titration { EquivalentMass }
 import ./reports
+
+// The journal is only ever added to. Nothing here removes, replaces or checkpoints its files.
+claim never uses files except [
+  files.read,
+  io.make_folders,
+  io.lock,
+  wal.open_blocking,
+  wal.BlockingLog.append,
+]
 
 // Records titrant standardizations, and corrects assays for drift.
 data Options {

@@ -61,7 +61,7 @@ pub fn audit(name: Str, titrant: Titrant) -> Text {
 
 // Returns the lines for the entry with this number.
 pub fn describe(titrant: Titrant, number: Int) -> Text {
-  entry = titrant.entries[number - 1]
+  entry = titrant.entry(number)
   details = match entry.event {
     :weighed(weighing) =>
       "replicate: {weighing.mass} µg, {weighing.volume} µL, {weighing.concentration} mol/L\n"
@@ -97,8 +97,7 @@ fn describe_pass(pass: Pass) -> Text {
 }
 
 fn describe_correction(titrant: Titrant, correction: Correction) -> Text {
-  :assayed(assay) =
-    titrant.entries[correction.assay - 1].event else panic("a correction names an assay")
+  :assayed(assay) = titrant.entry(correction.assay).event else panic("a correction names an assay")
   original = result(assay.volume, assay.concentration)
   corrected = result(assay.volume, correction.concentration)
   "  corrected #{correction.assay} from {original} to {corrected}\n"

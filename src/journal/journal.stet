@@ -36,6 +36,11 @@ pub fn Journal.apply(edit self, take record: Record) -> Bool {
       and now.entries[..was.entries.size] == was.entries
   }
 
+  // An entry that's accepted goes at the end of its titrant's history.
+  claim if result and old record is :logged(name, entry) {
+    @titrants.get(name) is some(now) and now.entries.last() == entry
+  }
+
   match take record {
     :added(name, standard) => {
       if @titrants.has(name) { return false }

@@ -33,6 +33,11 @@ pub type Refusal =
 
 pub fn Titrant.new(take standard: Standard) -> Titrant { Titrant { standard } }
 
+pub fn Titrant.entry(self, number: Int) -> read Entry {
+  if not (1 <= number <= @entries.size) { panic("an entry's number comes from its own titrant") }
+  @entries[number - 1]
+}
+
 // Returns false if the entry is out of order.
 internal fn Titrant.push(edit self, take entry: Entry) -> Bool {
   claim @entries == if result { old @entries + [old entry] } else { old @entries }
@@ -119,6 +124,32 @@ pub fn Titrant.decide(self, request: Request, at: Moment, now: Moment) -> Entry 
     fails and titration.concentration never called
   }
 
+  claim if succeeds and result.event is :weighed(weighing) {
+    titration.concentration(weighing.mass, weighing.volume, @standard.equivalent_mass)
+      == weighing.concentration
+  }
+
+  // A replicate that an earlier standardization used never counts again.
+  claim if succeeds and result.event is :standardized(new) {
+    every replicate in new.screening.kept { @waiting_replicates().has(replicate) }
+  }
+
+  // A valid assay is accepted, at the latest standardization's concentration.
+  claim if request is :assay(sample, volume) and @current() is some(current) {
+    if volume > 0 and at <= now and @can_log_at(at) {
+      succeeds
+        and result.event is :assayed(assay)
+        and assay.sample == sample
+        and Int(assay.volume) == volume
+        and assay.concentration == current.concentration
+    }
+  }
+
+  // Three replicates and a later time are all that a standardization needs.
+  claim if request is :standardize and @waiting_replicates().size >= 3 and at <= now {
+    if @entries.all(entry => entry.at < at) { succeeds and result.event is :standardized(_) }
+  }
+
   // A standardization is the mean of the replicates that were kept, and there are three or more.
   claim if succeeds and result.event is :standardized(new) {
     kept = new.screening.kept
@@ -126,12 +157,11 @@ pub fn Titrant.decide(self, request: Request, at: Moment, now: Moment) -> Entry 
     kept.size >= 3 and is_rounded_quotient(new.concentration.units, total, kept.size, :half_even)
   }
 
+  // It corrects the assays since the previous one. The first has nothing to correct.
   claim if succeeds and result.event is :standardized(new) {
     if @current() is some(previous) {
-      @corrects_recent_assays(new.corrections, previous, Point {
-        at,
-        concentration: new.concentration,
-      })
+      point = Point { at, concentration: new.concentration }
+      @corrects_recent_assays(new.corrections, previous, point)
     } else {
       new.corrections.is_empty()
     }
@@ -214,7 +244,8 @@ spec fn Titrant.corrects_recent_assays(
 }
 
 fn Titrant.corrections(self, previous: Point, new: Point) -> List<Correction> {
-  claim if @current() == previous { @corrects_recent_assays(result, previous, new) }
+  require @current() == previous, previous.at < new.at, @can_log_at(new.at)
+  claim @corrects_recent_assays(result, previous, new)
 
   var corrections = List<Correction>()
   for position in @first_recent()..@entries.size {
