@@ -13,3 +13,9 @@ folder src/storage trusted
 limits src/main.stet
   may edit $--journal, journal
   only src/storage/ may use files
+
+// This test writes a large journal itself, and runs the built program on it.
+limits test/large.stet
+  may edit journal
+  may run $PROGRAM *
+  only test/large, src/storage/ may use files

@@ -27,3 +27,19 @@ expect_text out '510553 µg, 25000 µL, 0.10000000 mol/L'
 
 expect_exit 0 "$PROGRAM" --help
 expect_text out usage
+
+# Forty analysts log an assay at once, and each gets an entry of their own.
+expect_exit 0 "$PROGRAM" weigh NaOH 510553 25000
+expect_exit 0 "$PROGRAM" weigh NaOH 510553 25000
+expect_exit 0 "$PROGRAM" standardize NaOH
+for sample in $(seq 40); do "$PROGRAM" assay NaOH "together-$sample" 1000 >> together & done
+wait
+[ "$(cut -d ' ' -f 1 together | sort -u | wc -l)" = 40 ] || { cat together; exit 1; }
+
+# Runs are killed at various points. Whatever one of them printed is in the journal afterward.
+for sample in $(seq 100); do
+  timeout -s KILL "0.00$((sample % 9 + 1))" "$PROGRAM" assay NaOH "killed-$sample" 1000 >> killed || :
+done 2> err
+expect_exit 0 "$PROGRAM" assay NaOH afterward 1000
+expect_exit 0 "$PROGRAM" audit NaOH
+cat together killed | while IFS= read -r line; do expect_text out "$line"; done
