@@ -2,7 +2,7 @@
 import time
 import server/scenarios {
   CommandResult, check_all_or_nothing, check_concurrent, move_clock, power_loss, read_file_bytes,
-  run_command, set_disk_fault, start_command, write_file,
+  remove_file, run_command, set_disk_fault, start_command, write_file,
 }
 
 // Runs a command that has to succeed, and returns what it printed.
@@ -283,5 +283,20 @@ test "a damaged journal is neither shown nor added to" with scenarios {
     }
 
     expect read_file_bytes("journal/records.0") == saved
+  })
+}
+
+test "a journal that has lost a file doesn't pass for an empty one" with scenarios {
+  with_history(() => {
+    // The second file holds no records, so nothing is lost with it.
+    before = ok("audit NaOH")
+    remove_file("journal/records.1")
+    expect run_command("audit NaOH").stdout == before
+
+    remove_file("journal/records.0")
+    for command in ["list", Sample.add.arguments] {
+      failed = run_command(command)
+      expect failed.exit_code == 3 and failed.stdout == "" and failed.stderr.contains("damaged")
+    }
   })
 }

@@ -46,7 +46,7 @@ fn enter(edit loaded: Journal, at: Int, request: Request) {
 
 fn save(edit loaded: Journal, record: Record) {
   _ = wal.write(bytes.encode(record))
-  check(loaded.apply(record), "each record follows from the last")
+  check(loaded.apply(copy record), "each record follows from the last")
 }
 
 fn check(holds: Bool, what: Str) {
