@@ -22,3 +22,23 @@
 6. No original value is ever erased or changed.
 7. Every recorded entry survives a crash, and a standardization is never recorded without its
    corrections.
+
+## Other rules that a user would notice
+- A titrant's entries are numbered from 1, and their times never go backward. So an assay can't be
+  slipped in before a later entry, and if the clock is set back, entries wait until it catches up.
+- `--at` can't be in the future. The audit shows when such an entry was really made.
+- A standardization's time is that of its own entry, and has to be later than the previous one's.
+- A standardization uses every replicate since the previous one that isn't voided, and needs three.
+- Only a replicate that's still waiting can be voided, and it stays in the audit with the reason.
+  Assays and standardizations can't be withdrawn.
+- Of two replicates that are equally far from the mean, the earlier is tested first.
+- An assay needs a standardization before it, and a volume above zero.
+- Assays are corrected however small the drift is. Those since the latest standardization show `-`.
+- Concentrations have 8 decimal places, Grubbs's scores 6 and micromoles 3, and ties round to even.
+  Later steps use the rounded values. An equivalent mass may have up to 6 places.
+- A replicate is refused if its concentration rounds to zero, or is above about 9 × 10¹⁰ mol/L.
+- Names, samples and reasons are one line, and not blank. A titrant's name is matched exactly.
+- A journal that doesn't exist reads as empty, and `add` makes it. Its files are private to the user
+  who made them, so an auditor with another account needs to be given permission to read them.
+- A damaged journal is refused. But a copy that was cut short looks like an interrupted write, and
+  reads as the entries before the cut, so check that a backup is complete.
