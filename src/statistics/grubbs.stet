@@ -35,6 +35,11 @@ pub fn screen(replicates: [Replicate]) -> Screening {
       == replicates.count(each => each == replicate)
   }
 
+  claim every index, pass in result.passes {
+    pass.size == replicates.size - index
+      and (pass.verdict is :dropped) == (index < result.passes.size - 1)
+  }
+
   claim every pass in result.passes {
     (pass.verdict is :dropped) == (pass.score > pass.critical and pass.size > 3)
   }
