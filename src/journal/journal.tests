@@ -36,7 +36,8 @@ test "a label is one line that isn't blank" {
 // choice of outliers to the journal, since grubbs.tests checks that.
 type Name = acid | base
 type Minutes = Int where 0 <= it <= 3
-type Action = weigh(u8) | void_oldest | assay | weigh_three_and_standardize(u8, u8, u8)
+type Action = weigh(u8) | void_oldest | void(Back) | assay | weigh_three_and_standardize(u8, u8, u8)
+type Back = Int where -1 <= it <= 6  // This counts back from the latest entry, of whatever kind.
 data Step { name: Name, wait: Minutes, action: Action }
 
 data ModelAssay { number: Int, minute: Int, original: Int, corrected: Int? = none }
@@ -67,6 +68,14 @@ fn Model.weigh(edit self, edit real: Journal, name: Label, minute: Int, size: u8
   if mass == 0 { return }
   @entry_count += 1
   @waiting.push((@entry_count, nearest(mass * 100_000_000 * 10_000, 2_042_212 * 1000)))
+}
+
+fn Model.void(edit self, edit real: Journal, name: Label, minute: Int, number: Int) {
+  event = real.try_log(name, minute, :void(number, "typo"))
+  position = @waiting.find_where(((waiting, _)) => waiting == number)
+  expect (event is none) == (position is none)
+  _ = @waiting.remove(position else return)
+  @entry_count += 1
 }
 
 fn Model.standardize(edit self, edit real: Journal, name: Label, minute: Int) {
@@ -102,13 +111,8 @@ fn Model.standardize(edit self, edit real: Journal, name: Label, minute: Int) {
 fn Model.act(edit self, edit real: Journal, name: Label, minute: Int, action: Action) {
   match action {
     :weigh(size) => @weigh(edit real, name, minute, size)
-    :void_oldest => {
-      event = real.try_log(name, minute, :void(@waiting.first()?.0 else @entry_count, "typo"))
-      expect (event is none) == @waiting.is_empty()
-      if event is none { return }
-      @entry_count += 1
-      _ = @waiting.remove(0)
-    }
+    :void_oldest => @void(edit real, name, minute, @waiting.first()?.0 else @entry_count)
+    :void(back) => @void(edit real, name, minute, @entry_count - back)
     :assay => {
       expect (real.try_log(name, minute, :assay("sample", 100)) is none) == (@latest is none)
       (_, original) = @latest else return
@@ -135,6 +139,8 @@ test "the journal agrees with a plain model" (steps: List<Step>) {
     titrant = real.titrant(name.name)
     corrected = titrant.corrected_concentrations()
     expect titrant.entries.size == model.entry_count
+    expect titrant.waiting_replicates().map(each => (each.number, each.concentration.units))
+      == model.waiting
     expect corrected.size == model.assays.count(assay => assay.corrected is not none)
     for assay in model.assays {
       expect titrant.entries[assay.number - 1].event is :assayed(logged)

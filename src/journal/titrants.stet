@@ -80,16 +80,56 @@ pub fn Titrant.current(self) -> Point? {
   Point { at: entry.at, concentration: latest.concentration }
 }
 
+// Whether an entry between the one with this number and the position `end` voids it.
+spec fn Titrant.is_voided(self, number: Int, end: Int) -> Bool {
+  any later, entry in @entries {
+    number <= later < end and entry.event is :voided(voided, _) and voided == number
+  }
+}
+
+// Whether this is the number of a replicate that hasn't been used or voided.
+spec fn Titrant.is_waiting(self, number: Int) -> Bool {
+  @is_recent(number - 1)
+    and @entries[number - 1].event is :weighed(_)
+    and not @is_voided(number, @entries.size)
+}
+
 // Returns the replicates that the next standardization will use.
 pub fn Titrant.waiting_replicates(self) -> List<Replicate> {
   claim every replicate in result {
-    @is_recent(replicate.number - 1)
+    @is_waiting(replicate.number)
       and @entries[replicate.number - 1].event is :weighed(weighing)
       and replicate.concentration == weighing.concentration
   }
 
+  // None is left out.
+  claim every number in 1..=@entries.size {
+    if @is_waiting(number) { result.any(replicate => replicate.number == number) }
+  }
+
+  // They're in the order that they were weighed, so none counts twice.
+  claim every later in 0..result.size {
+    every earlier in 0..later { result[earlier].number < result[later].number }
+  }
+
   var waiting = List<Replicate>()
   for position in @first_recent()..@entries.size {
+    invariant every replicate in waiting {
+      replicate.number <= position
+        and @is_recent(replicate.number - 1)
+        and @entries[replicate.number - 1].event is :weighed(weighing)
+        and replicate.concentration == weighing.concentration
+        and not @is_voided(replicate.number, position)
+    }
+
+    invariant every number in 1..=position {
+      if @is_waiting(number) { waiting.any(replicate => replicate.number == number) }
+    }
+
+    invariant every later in 0..waiting.size {
+      every earlier in 0..later { waiting[earlier].number < waiting[later].number }
+    }
+
     match @entries[position].event {
       :weighed(weighing) =>
         waiting.push(Replicate { number: position + 1, concentration: weighing.concentration })
