@@ -154,8 +154,22 @@ pub fn Titrant.corrected_concentrations(self) -> Map<Int, Concentration> {
   corrected
 }
 
+// Whether the request should be accepted.
+spec fn Titrant.allows(self, request: Request, at: Moment, now: Moment) -> Bool {
+  is_timely = at <= now and @entries.all(entry => entry.at <= at)
+  is_timely and match request {
+    :weigh(mass, volume) =>
+      mass > 0 and volume > 0 and titration.is_in_range(mass, volume, @standard.equivalent_mass)
+    :void(number, _) => @is_waiting(number)
+    :assay(_, volume) => volume > 0 and @current() is not none
+    :standardize => @waiting_replicates().size >= 3
+      and if @current() is some(previous) { previous.at < at }
+  }
+}
+
 // Returns the entry for work that was done at `at`, or fails with the reason to refuse it.
 pub fn Titrant.decide(self, request: Request, at: Moment, now: Moment) -> Entry fails Refusal {
+  claim succeeds == @allows(request, at, now)
   claim if succeeds {
     result.at == at and result.entered == now and @can_log_at(at)
   }
@@ -164,30 +178,34 @@ pub fn Titrant.decide(self, request: Request, at: Moment, now: Moment) -> Entry 
     fails and titration.concentration never called
   }
 
-  claim if succeeds and result.event is :weighed(weighing) {
-    titration.concentration(weighing.mass, weighing.volume, @standard.equivalent_mass)
-      == weighing.concentration
+  claim if succeeds and request is :weigh(mass, volume) {
+    result.event is :weighed(weighing)
+      and Int(weighing.mass) == mass
+      and Int(weighing.volume) == volume
+      and titration.concentration(weighing.mass, weighing.volume, @standard.equivalent_mass)
+        == weighing.concentration
   }
 
-  // A replicate that an earlier standardization used never counts again.
+  claim if succeeds and request is :void(number, reason) { result.event == :voided(number, reason) }
+
+  // An assay has the latest standardization's concentration.
+  claim if succeeds and request is :assay(sample, volume) {
+    result.event is :assayed(assay)
+      and assay.sample == sample
+      and Int(assay.volume) == volume
+      and assay.concentration == @current()?.concentration
+  }
+
+  // A standardization saves Grubbs's test of all the waiting replicates.
+  claim if succeeds and request is :standardize {
+    result.event is :standardized(new) and new.screening == grubbs.screen(@waiting_replicates())
+  }
+
+  // A replicate that was voided, or that an earlier standardization used, never counts.
   claim if succeeds and result.event is :standardized(new) {
-    every replicate in new.screening.kept { @waiting_replicates().has(replicate) }
-  }
-
-  // A valid assay is accepted, at the latest standardization's concentration.
-  claim if request is :assay(sample, volume) and @current() is some(current) {
-    if volume > 0 and at <= now and @can_log_at(at) {
-      succeeds
-        and result.event is :assayed(assay)
-        and assay.sample == sample
-        and Int(assay.volume) == volume
-        and assay.concentration == current.concentration
+    every replicate in new.screening.kept {
+      @waiting_replicates().has(replicate) and @is_waiting(replicate.number)
     }
-  }
-
-  // Three replicates and a later time are all that a standardization needs.
-  claim if request is :standardize and @waiting_replicates().size >= 3 and at <= now {
-    if @entries.all(entry => entry.at < at) { succeeds and result.event is :standardized(_) }
   }
 
   // A standardization is the mean of the replicates that were kept, and there are three or more.

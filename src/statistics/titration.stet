@@ -24,6 +24,17 @@ internal fn divide_rounded(dividend: i128, divisor: i128) -> i128 {
   if below > above or (below == above and quotient % 2 == 1) { quotient + 1 } else { quotient }
 }
 
+// Whether the exact concentration rounds to between one unit and the most that an Int holds.
+pub spec fn is_in_range(
+  micrograms: Int,
+  microlitres: Int,
+  equivalent_mass: EquivalentMass,
+) -> Bool {
+  dividend = micrograms * 1_000_000 * 100_000_000
+  divisor = equivalent_mass.units * microlitres
+  divisor < 2 * dividend < divisor * (2 * Int.max_value() + 1)
+}
+
 // Returns the concentration that one replicate shows, or none if it rounds to zero or is too large
 // to hold.
 pub fn concentration(
@@ -37,7 +48,7 @@ pub fn concentration(
     is_rounded_quotient(found.units, dividend, divisor, :half_even)
   }
 
-  claim if divisor <= dividend <= divisor * Int.max_value() { result is not none }
+  claim (result is not none) == is_in_range(Int(mass), Int(volume), equivalent_mass)
 
   // Micrograms over grams per mole are micromoles, and micromoles per microlitre are moles per
   // litre. The factor makes up for the six places of the divisor and the eight of the result.

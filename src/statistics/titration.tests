@@ -13,6 +13,11 @@ test "a tie goes to the even digit" {
   expect mean([0.00000002, 0.00000003]) == 0.00000002
 }
 
+test "half of the last place rounds to zero, and anything more doesn't" {
+  expect concentration(1, 200_000_000, 1) is none
+  expect concentration(1, 199_999_999, 1) == 0.00000001
+}
+
 test "the largest masses and volumes don't overflow" {
   most = Int.max_value()
   expect concentration(Micrograms(most), Microlitres(most), 1) == 1
