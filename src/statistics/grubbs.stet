@@ -42,10 +42,24 @@ pub fn screen(replicates: [Replicate]) -> Screening {
 
   claim every pass in result.passes {
     (pass.verdict is :dropped) == (pass.score > pass.critical and pass.size > 3)
+      and (pass.verdict is :no_outlier) == (pass.score <= pass.critical)
   }
+
+  // Each pass tests the replicate that's farthest from the mean of those still left.
+  claim every index, pass in result.passes {
+    is_farthest(pass.suspect, left_after(replicates, result.passes[..index]))
+  }
+
+  claim result.kept == left_after(replicates, result.passes[..result.passes.size - 1])
+  claim every pass in result.passes { pass.critical == critical_score(pass.size) }
 
   var kept = copy replicates, passes = List<Pass>()
   loop {
+    invariant kept == left_after(replicates, passes)
+    invariant every index, pass in passes {
+      is_farthest(pass.suspect, left_after(replicates, passes[..index]))
+    }
+
     (position, score) = farthest(kept.map(replicate => replicate.concentration))
     critical = critical_score(kept.size)
     verdict = judge(score > critical, kept.size)
@@ -59,6 +73,33 @@ spec fn times_dropped(passes: [Pass], replicate: Replicate) -> Int {
   passes.count(pass => pass.verdict is :dropped and pass.suspect == replicate)
 }
 
+// The replicates that remain once the suspects of these passes are dropped.
+spec fn left_after(replicates: [Replicate], passes: [Pass]) -> [Replicate] {
+  last = passes.last() else return replicates
+  left = left_after(replicates, passes[..passes.size - 1])
+  position = left.find(last.suspect) else return left
+  left.without(position)
+}
+
+// A value's distance from the mean, times the number of values.
+spec fn spread(value: Concentration, values: [Concentration]) -> Int {
+  (value.units * values.size - values.sum(each => each.units)).abs()
+}
+
+// Whether no value is farther from the mean than the one at `position`, and no earlier one is as
+// far.
+spec fn is_farthest_at(position: Int, values: [Concentration]) -> Bool {
+  0 <= position < values.size and every at, value in values {
+    spread(value, values) <= spread(values[position], values)
+      and if at < position { spread(value, values) < spread(values[position], values) }
+  }
+}
+
+spec fn is_farthest(suspect: Replicate, replicates: [Replicate]) -> Bool {
+  replicates.find(suspect) is some(position)
+    and is_farthest_at(position, replicates.map(replicate => replicate.concentration))
+}
+
 fn judge(is_outlier: Bool, size: Int) -> Verdict {
   if not is_outlier { :no_outlier } else if size > min_replicates { :dropped } else { :spared }
 }
@@ -67,6 +108,7 @@ fn judge(is_outlier: Bool, size: Int) -> Verdict {
 // equally far, it's the earlier.
 fn farthest(values: [Concentration]) -> (Int, Score) {
   require values.size >= min_replicates
+  claim is_farthest_at(result.0, values)
 
   // Multiplying by the size keeps the distances exact, and cancels out of the score.
   total = titration.total_units(values)
