@@ -11,11 +11,17 @@ pub type NameError = taken(Text) | unknown(Text)
 pub fn Journal.new() -> Journal { Journal {} }
 
 pub fn Journal.titrant(self, name: Label) -> read Titrant fails NameError {
+  claim succeeds == @titrants.has(name)
+  claim if succeeds { @titrants.get(name) == result }
+
   @titrants.get(name) else fail NameError.unknown(name)
 }
 
 // Returns the record that adds a titrant.
 pub fn Journal.add(self, name: Label, standard: Standard) -> Record fails NameError {
+  claim fails == @titrants.has(name)
+  claim if succeeds { result == :added(name, standard) and @accepts(result) }
+
   if @titrants.has(name) { fail NameError.taken(name) }
   :added(name, standard)
 }
@@ -23,7 +29,30 @@ pub fn Journal.add(self, name: Label, standard: Standard) -> Record fails NameEr
 // Returns the record that logs a request against a titrant.
 pub fn Journal.log(self, name: Label, request: Request, at: Moment, now: Moment) -> Record
     fails NameError | titrants.Refusal {
+  claim succeeds == (@titrants.get(name) is some(titrant) and titrant.allows(request, at, now))
+  claim if succeeds {
+    @titrants.get(name) is some(titrant)
+      and result == :logged(name, titrant.decide(request, at, now))
+  }
+
+  claim if succeeds { @accepts(result) }
+
   :logged(name, @titrant(name).decide(request, at, now))
+}
+
+// Whether the record can follow those before it.
+pub spec fn Journal.accepts(self, record: Record) -> Bool {
+  match record {
+    :added(name, _) => not @titrants.has(name)
+    :logged(name, entry) =>
+      @titrants.get(name) is some(titrant) and titrant.entries.all(each => each.at <= entry.at)
+  }
+}
+
+spec fn titrant_of(record: Record) -> Label {
+  match record {
+    :added(name, _) | :logged(name, _) => name
+  }
 }
 
 // Returns false if the record can't follow those before it.
@@ -36,9 +65,23 @@ pub fn Journal.apply(edit self, take record: Record) -> Bool {
       and now.entries[..was.entries.size] == was.entries
   }
 
-  // An entry that's accepted goes at the end of its titrant's history.
+  claim result == (old self).accepts(old record)
+  claim if not result { @titrants == old @titrants }
+
+  // An entry that's accepted goes at the end of its titrant's history, once.
   claim if result and old record is :logged(name, entry) {
-    @titrants.get(name) is some(now) and now.entries.last() == entry
+    (old @titrants).get(name) is some(was)
+      and @titrants.get(name) is some(now)
+      and now.entries == was.entries + [entry]
+  }
+
+  claim if result and old record is :added(name, standard) {
+    @titrants.get(name) is some(now) and now.standard == standard and now.entries.is_empty()
+  }
+
+  // A record for one titrant neither makes nor changes another.
+  claim every other: Label {
+    other == titrant_of(old record) or @titrants.get(other) == (old @titrants).get(other)
   }
 
   match take record {

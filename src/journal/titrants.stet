@@ -155,7 +155,7 @@ pub fn Titrant.corrected_concentrations(self) -> Map<Int, Concentration> {
 }
 
 // Whether the request should be accepted.
-spec fn Titrant.allows(self, request: Request, at: Moment, now: Moment) -> Bool {
+pub spec fn Titrant.allows(self, request: Request, at: Moment, now: Moment) -> Bool {
   is_timely = at <= now and @entries.all(entry => entry.at <= at)
   is_timely and match request {
     :weigh(mass, volume) =>
