@@ -1,13 +1,14 @@
 // The command: reads the arguments, has the journal decide, and prints what was saved.
 must only panic explicitly
 
+import bytes
 import cli
 import error
 import io
-import journal { NameError }
+import journal { Journal, NameError }
 import storage
 import system
-import journal/records { Label, Standard }
+import journal/records { Label, Record, Standard }
 import journal/titrants { Refusal, Request }
 import server/wal
 import statistics/titration { EquivalentMass }
@@ -61,8 +62,44 @@ table Exit       | code: u8 {
   output_lost    | 4
 }
 
+// Whether the command asks to log this request, against this titrant and at this time.
+spec fn asks_for(command: Command, name: Label, request: Request, at: Moment, now: Moment) -> Bool {
+  match command {
+    :weigh(titrant, mass, volume, when) =>
+      name == titrant and request == :weigh(mass, volume) and at == (when.at else now)
+    :void(titrant, number, reason, when) =>
+      name == titrant and request == :void(number, reason) and at == (when.at else now)
+    :standardize(titrant, when) =>
+      name == titrant and request == :standardize and at == (when.at else now)
+    :assay(titrant, sample, volume, when) =>
+      name == titrant and request == :assay(sample, volume) and at == (when.at else now)
+    :add(_, _) | :list | :results(_) | :audit(_) => false
+  }
+}
+
 // Returns what to print.
 fn run(folder: Path, command: Command) -> Text {
+  // A command saves a record, unless it only reads.
+  claim if command is :list | :results(_) | :audit(_) {
+    wal.BlockingLog.append never called
+  } else {
+    if succeeds { wal.BlockingLog.append returned _ }
+  }
+
+  // That record is the journal's answer to what the command asked for.
+  claim before wal.BlockingLog.append(_, appended) {
+    if command is :add(name, options) {
+      bytes.try_decode<Record>(appended) is some(:added(added, standard))
+        and added == name
+        and standard.name == options.standard
+        and standard.equivalent_mass == options.equivalent_mass
+    } else {
+      last Journal.log returned record and bytes.try_decode<Record>(appended) == record
+    }
+  }
+
+  claim before Journal.log(_, name, request, at, now) { asks_for(command, name, request, at, now) }
+
   match command {
     :add(name, options) => {
       standard = Standard { name: options.standard, equivalent_mass: options.equivalent_mass }
@@ -80,6 +117,8 @@ fn run(folder: Path, command: Command) -> Text {
 }
 
 fn log(folder: Path, name: Label, request: Request, when: When) -> Text {
+  claim if fails NameError(_) or fails Refusal(_) { wal.BlockingLog.append never called }
+
   updated = storage.update(folder, loaded => {
     // The clock is read during this run's turn, so that runs which overlap stay in time order.
     now = Clock.now()
@@ -95,6 +134,12 @@ fn stop(exit: Exit, message: Str) -> u8 {
 }
 
 fn main() -> u8 {
+  claim wal.BlockingLog.append.calls.size <= 1
+
+  // The exit code doesn't mislead about whether an entry was recorded.
+  claim if result == 0 or result == Exit.output_lost.code { run never failed }
+  claim if result == Exit.refused.code { wal.BlockingLog.append never called }
+
   options = cli.read<Options>("titrant") catch e { return cli.report(e) }
   folder: Path = options.journal?.path() else "journal"
   output = run(folder, options.command) catch e {

@@ -38,6 +38,18 @@ pub fn update<E>(folder: Path, decide: fn(Journal) -> Record fails E) -> Journal
   claim if succeeds { wal.BlockingLog.append returned _ }
   claim wal.BlockingLog.append.calls.size <= 1
 
+  // What's appended is the record that was decided, in bytes that read back as it.
+  claim before wal.BlockingLog.append(_, appended) {
+    last ask returned record and bytes.try_decode<Record>(appended) == record
+  }
+
+  // That decision comes after the log is replayed, which comes after the folder is locked.
+  claim before ask(_, _) { wal.open_blocking returned _ }
+  claim before wal.open_blocking(_, _, _) { io.lock returned _ }
+
+  // The entry that a command goes on to print is the one that was saved.
+  claim if succeeds { last ask returned record and ends_with(result, record) }
+
   if not io.exists(folder) {
     _ = decide(Journal())  // A refusal here keeps a mistyped path from leaving a folder behind.
     io.make_folders(folder)
@@ -48,13 +60,30 @@ pub fn update<E>(folder: Path, decide: fn(Journal) -> Record fails E) -> Journal
   var log = wal.open_blocking(folder, log_name, saved => replay(edit loaded, saved))
 
   // Replaying the record first means that one which couldn't be read back is never written.
-  saved = bytes.encode(decide(loaded))
+  saved = bytes.encode(ask(loaded, decide))
   if not replay(edit loaded, saved) { panic("a new record follows from the journal") }
   log.append(saved)
   loaded
 }
 
+spec fn ends_with(loaded: Journal, record: Record) -> Bool {
+  if record is :logged(name, entry) {
+    loaded.titrants.get(name) is some(titrant) and titrant.entries.last() == entry
+  }
+}
+
+// A claim can't name the calls of a closure, but it can name this.
+fn ask<E>(loaded: Journal, decide: fn(Journal) -> Record fails E) -> Record fails E {
+  decide(loaded)
+}
+
 fn replay(edit loaded: Journal, saved: [u8]) -> Bool {
+  // No saved record is passed over, altered or applied twice.
+  claim result == (bytes.try_decode<Record>(saved) is some(record) and (old loaded).accepts(record))
+  claim if result { Journal.apply returned true }
+  claim Journal.apply.calls.size <= 1
+  claim before Journal.apply(_, record) { bytes.try_decode<Record>(saved) == record }
+
   record = bytes.try_decode<Record>(saved) else return false
   loaded.apply(record)
 }
