@@ -2,6 +2,8 @@
 // only state, and everything else is worked out from it. Entries are numbered from 1.
 pub module
 
+part corrected
+
 import big { is_rounded_quotient }
 import statistics/drift { Point }
 import statistics/grubbs { Replicate }
@@ -31,7 +33,11 @@ pub type Refusal =
   | in_future
   | before_latest_entry(at: Moment)
 
-pub fn Titrant.new(take standard: Standard) -> Titrant { Titrant { standard } }
+pub fn Titrant.new(take standard: Standard) -> Titrant {
+  claim result.has_sound_corrections()
+
+  Titrant { standard }
+}
 
 pub fn Titrant.entry(self, number: Int) -> read Entry {
   if not (1 <= number <= @entries.size) { panic("an entry's number comes from its own titrant") }
@@ -139,19 +145,6 @@ pub fn Titrant.waiting_replicates(self) -> List<Replicate> {
   }
 
   waiting
-}
-
-// Returns each corrected concentration, by the number of its assay.
-pub fn Titrant.corrected_concentrations(self) -> Map<Int, Concentration> {
-  var corrected = Map<Int, Concentration>()
-  for entry in @entries {
-    :standardized(standardization) = entry.event else continue
-    for correction in standardization.corrections {
-      corrected[correction.assay] = correction.concentration
-    }
-  }
-
-  corrected
 }
 
 // Whether the request should be accepted.
