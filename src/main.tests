@@ -186,6 +186,27 @@ test "results show both values, and one titrant's drift doesn't touch another's"
   })
 }
 
+test "each assay keeps the correction from the standardization that followed it" with scenarios {
+  with_titrant(() => {
+    _ = ok(weigh_all([250_000, 250_000, 250_000], "2027-01-01T09:00:00Z"))
+    _ = ok("assay NaOH a 20000 --at 2027-01-01T21:00:00Z")
+    _ = ok("assay NaOH b 10 --at 2027-01-02T21:00:00Z")
+    _ = ok(weigh_all([240_000, 240_000, 240_000], "2027-01-03T09:00:00Z"))
+    _ = ok("assay NaOH c 1000 --at 2027-01-04T09:00:00Z")
+    _ = ok(weigh_all([270_000, 270_000, 270_000], "2027-01-06T09:00:00Z"))
+    _ = ok("assay NaOH d 1000 --at 2027-01-06T09:00:00Z")
+
+    expect ok("results NaOH") == """
+      entry  time                  sample     µL       mol/L      µmol  corrected mol/L  corrected µmol
+      #5     2027-01-01T21:00:00Z  a       20000  0.10000000  2000.000       0.09900000        1980.000
+      #6     2027-01-02T21:00:00Z  b          10  0.10000000     1.000       0.09700000           0.970
+      #11    2027-01-04T09:00:00Z  c        1000  0.09600000    96.000       0.10000000         100.000
+      #16    2027-01-06T09:00:00Z  d        1000  0.10800000   108.000                -               -
+
+      """
+  })
+}
+
 test "the list shows where each titrant stands" with scenarios {
   with_titrant(() => {
     _ = ok("add HCl --standard base --equivalent-mass 50")

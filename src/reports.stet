@@ -7,6 +7,10 @@ import journal/titrants { Refusal, Titrant }
 import statistics/grubbs { Pass }
 import statistics/titration { Concentration, Microlitres }
 
+const result_headings: List<Text> = [
+  "entry", "time", "sample", "µL", "mol/L", "µmol", "corrected mol/L", "corrected µmol",
+]
+
 pub fn heading(name: Str, standard: Standard) -> Text {
   grams = standard.equivalent_mass.text().without_trailing_zeros()
   "{name}, standardized against {standard.name} at {grams} g/mol\n"
@@ -28,11 +32,25 @@ pub fn list(loaded: Journal) -> Text {
 
 // Returns a table of a titrant's assays, with their original and corrected values side by side.
 pub fn results(titrant: Titrant) -> Text {
+  claim last unicode.format_table returned table and result == table
+
+  // Below the headings, each assay has one row, in order.
+  claim before unicode.format_table(rows, _) {
+    assays = assay_positions(titrant, titrant.entries.size)
+    rows.size == 1 + assays.size
+      and rows[0] == result_headings
+      and every index, position in assays { shows_assay(rows[index + 1], titrant, position) }
+  }
+
   corrected = titrant.corrected_concentrations()
-  var rows: List<List<Text>> = [
-    ["entry", "time", "sample", "µL", "mol/L", "µmol", "corrected mol/L", "corrected µmol"],
-  ]
+  var rows: List<List<Text>> = [result_headings]
   for position, entry in titrant.entries {
+    invariant rows.size == 1 + assay_positions(titrant, position).size
+      and rows[0] == result_headings
+    invariant every index, assay in assay_positions(titrant, position) {
+      shows_assay(rows[index + 1], titrant, assay)
+    }
+
     :assayed(assay) = entry.event else continue
     var row: List<Text> = ["#{position + 1}", timestamp(entry.at), assay.sample, "{assay.volume}"]
     row += result_cells(assay.volume, assay.concentration)
@@ -41,6 +59,33 @@ pub fn results(titrant: Titrant) -> Text {
   }
 
   unicode.format_table(rows, [:left, :left, :left, :right, :right, :right, :right, :right])
+}
+
+spec fn assay_positions(titrant: Titrant, end: Int) -> [Int] {
+  range_list(0, end).filter(position => titrant.entries.get(position)?.event is some(:assayed(_)))
+}
+
+spec fn shows_assay(row: [Text], titrant: Titrant, position: Int) -> Bool {
+  entry = titrant.entries.get(position) else return false
+  :assayed(assay) = entry.event else return false
+  corrected = titrant.corrected_concentrations().get(position + 1)
+  row.size == 8
+    and row[0] == "#{position + 1}"
+    and row[1] == timestamp(entry.at)
+    and row[2] == assay.sample
+    and row[3] == "{assay.volume}"
+    and shows_result(row[4], row[5], assay.volume, assay.concentration)
+    and shows_result(row[6], row[7], assay.volume, corrected)
+}
+
+spec fn shows_result(
+  strength: Str,
+  amount: Str,
+  volume: Microlitres,
+  concentration: Concentration?,
+) -> Bool {
+  known = concentration else return strength == "-" and amount == "-"
+  strength == "{known}" and amount == micromoles(volume, known)
 }
 
 fn result_cells(volume: Microlitres, concentration: Concentration?) -> List<Text> {
@@ -108,6 +153,9 @@ fn result(volume: Microlitres, concentration: Concentration) -> Text {
 }
 
 fn micromoles(volume: Microlitres, concentration: Concentration) -> Text {
+  spec amount = titration.nanomoles(volume, concentration)
+  claim result.bytes == signed_decimal(amount / 1000) + ".".bytes + zero_padded(amount % 1000, 3)
+
   nanomoles = titration.nanomoles(volume, concentration)
   "{nanomoles / 1000}.{Int(nanomoles % 1000).zero_pad(3)}"
 }
