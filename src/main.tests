@@ -292,32 +292,96 @@ test "a disk that fails is reported, and nothing is recorded" with scenarios {
   })
 }
 
-test "a damaged journal is neither shown nor added to" with scenarios {
+// One of the log's two files holds the records, and the other is spare.
+table Layout | records: Str        | spare: Str {
+  as_made    | "journal/records.0" | "journal/records.1"
+  moved      | "journal/records.1" | "journal/records.0"
+}
+
+fn contents(path: Str) -> List<u8> { read_file_bytes(path) else panic("the log has both files") }
+
+fn with_history_in(layout: Layout, scene: fn()) {
   with_history(() => {
-    var saved = read_file_bytes("journal/records.0") else panic("the log is there")
-    at = saved.find_bytes("vinegar") else panic("the assay is in it")
-    saved[at] = 'w'
-    write_file("journal/records.0", saved)
-    for command in Sample.all {
-      failed = run_command(command.arguments)
-      expect failed.exit_code == 3 and failed.stdout == "" and failed.stderr.contains("damaged")
+    // After a power loss, opening the log to write copies it to the other file.
+    if layout is :moved {
+      power_loss()
+      expect run_command("weigh NaOH 0 0") == refused("the mass has to be more than zero")
     }
 
-    expect read_file_bytes("journal/records.0") == saved
+    expect contents(layout.records).contains("vinegar")
+    expect not contents(layout.spare).contains("NaOH")
+    scene()
   })
 }
 
-test "a journal that has lost a file doesn't pass for an empty one" with scenarios {
-  with_history(() => {
-    // The second file holds no records, so nothing is lost with it.
-    before = ok("audit NaOH")
-    remove_file("journal/records.1")
-    expect run_command("audit NaOH").stdout == before
+fn expect_damaged(command: Str) {
+  failed = run_command(command)
+  expect failed.exit_code == 3 and failed.stdout == "" and failed.stderr.contains("damaged")
+}
 
-    remove_file("journal/records.0")
-    for command in ["list", Sample.add.arguments] {
-      failed = run_command(command)
-      expect failed.exit_code == 3 and failed.stdout == "" and failed.stderr.contains("damaged")
+test "a damaged journal is neither shown nor added to" with scenarios {
+  layout = each(Layout.all)
+  with_history_in(layout, () => {
+    var saved = contents(layout.records)
+    at = saved.find_bytes("vinegar") else panic("the assay is in it")
+    saved[at] = 'w'
+    write_file(layout.records, saved)
+    for command in Sample.all { expect_damaged(command.arguments) }
+    expect read_file_bytes(layout.records) == saved
+  })
+}
+
+test "damage is noticed in every record, even the last" with scenarios {
+  layout = each(Layout.all)
+  with_history_in(layout, () => {
+    // Each record names its titrant.
+    saved = contents(layout.records)
+    var record_count = 0
+    for at in 0..saved.size {
+      if not saved[at..].starts_with("NaOH") { continue }
+      record_count += 1
+      write_file(layout.records, concat([saved[..at], "M", saved[at + 1..]]))
+      expect_damaged("list")
+      expect_damaged(Sample.weigh.arguments)
+    }
+
+    expect record_count == 10
+  })
+}
+
+test "a journal that has lost its spare file loses nothing" with scenarios {
+  layout = each(Layout.all)
+  with_history_in(layout, () => {
+    before = ok("audit NaOH")
+    remove_file(layout.spare)
+    expect run_command("audit NaOH").stdout == before
+    added = ok(Sample.assay.arguments)
+    expect ok("audit NaOH").starts_with(before + added)
+  })
+}
+
+type Loss = removed | emptied | removed_after_spare
+
+test "a journal that has lost its records doesn't pass for an empty one" with scenarios {
+  layout = each(Layout.all)
+  with_history_in(layout, () => {
+    match each(Loss.all) {
+      :removed => remove_file(layout.records)
+      :emptied => write_file(layout.records, "")
+      :removed_after_spare => {
+        remove_file(layout.spare)
+        expect run_command("list").exit_code == 0
+        remove_file(layout.records)
+      }
+    }
+
+    // Whichever command comes first mustn't leave a journal that the next one accepts.
+    for command in each(["list", Sample.add.arguments], [Sample.add.arguments, "list"]) {
+      expect_damaged(command)
     }
   })
+}
+
+test "a crash leaves a standardization whole or absent once the records have moved" with scenarios {
+  with_history_in(:moved, () => check_all_or_nothing(Sample.standardize.arguments, reads: views))
 }
