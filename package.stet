@@ -14,8 +14,13 @@ limits src/main.stet
   may edit $--journal, journal
   only src/storage/ may use files
 
-// This test writes a large journal itself, and runs the built program on it.
+// These tests write a large journal themselves, and run the built program on it.
 limits test/large.stet
   may edit journal
   may run $PROGRAM *
-  only test/large, src/storage/ may use files
+  only test/fixture, src/storage/ may use files
+
+limits test/kills.stet
+  may edit journal, printed
+  may run $PROGRAM *
+  only test/fixture, test/kills, src/storage/ may use files

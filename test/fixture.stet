@@ -1,0 +1,49 @@
+// For the scripts: a journal whose assays are waiting for a standardization to correct them.
+import bytes
+import error
+import journal { Journal }
+import tasks
+import journal/records { Record, Standard }
+import journal/titrants { Request }
+import server/wal
+
+// Writes the log directly and syncs it once, since a command for each entry would take hours.
+pub fn write_journal(assay_count: Int, replicate_count: Int) {
+  var loaded = Journal()
+  var log = wal.open("journal", "records", _ => true)
+  log.disable_checkpoints()
+  with wal.Wal = edit log {
+    save(edit loaded, loaded.add("NaOH", Standard { name: "acid", equivalent_mass: 100 }))
+    for _ in 0..3 { enter(edit loaded, 0, :weigh(250_000, 25_000)) }
+    enter(edit loaded, 0, :standardize)
+
+    // Deciding an assay looks back to the standardization, so the rest are copies of the first.
+    first = loaded.log("NaOH", :assay("sample", 20_000), minute(1), minute(1))
+    for _ in 0..assay_count { save(edit loaded, first) }
+
+    // Every hundredth replicate is an outlier.
+    for index in 0..replicate_count {
+      mass = if index % 100 == 0 { 300_000 + index } else { 240_000 }
+      enter(edit loaded, 4, :weigh(mass, 25_000))
+    }
+
+    (is_synced, _) =
+      tasks.race(() => wal.wait_synced(wal.last_seq()), () => wal.run_writer(_ => false, _ => true))
+    check(is_synced, "the journal is written")
+  }
+}
+
+fn minute(count: Int) -> Moment { Moment.epoch() + 1m * count }
+
+fn enter(edit loaded: Journal, at: Int, request: Request) {
+  save(edit loaded, loaded.log("NaOH", request, minute(at), minute(at)))
+}
+
+fn save(edit loaded: Journal, record: Record) {
+  _ = wal.write(bytes.encode(record))
+  check(loaded.apply(copy record), "each record follows from the last")
+}
+
+pub fn check(holds: Bool, what: Str) {
+  if not holds { fail error.other("expected that {what}") }
+}
