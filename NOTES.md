@@ -42,3 +42,7 @@
   who made them, so an auditor with another account needs to be given permission to read them.
 - A damaged journal is refused. But a copy that was cut short looks like an interrupted write, and
   reads as the entries before the cut, so check that a backup is complete.
+- Damage to the last entry written before a power loss can look like an interrupted write too. That
+  entry isn't shown, and the next command that writes moves its bytes to records.torn and says so.
+- The records may be in records.0 or records.1, and move between them, so back up the whole folder.
+  Losing the one that holds them is damage, but a folder that has lost both reads as empty.

@@ -298,7 +298,7 @@ table Layout | records: Str        | spare: Str {
   moved      | "journal/records.1" | "journal/records.0"
 }
 
-fn contents(path: Str) -> List<u8> { read_file_bytes(path) else panic("the log has both files") }
+fn contents(path: Str) -> List<u8> { read_file_bytes(path) else panic("the file is there") }
 
 fn with_history_in(layout: Layout, scene: fn()) {
   with_history(() => {
@@ -346,6 +346,24 @@ test "damage is noticed in every record, even the last" with scenarios {
     }
 
     expect record_count == 10
+  })
+}
+
+// A power loss can take the log's note that its last record was complete.
+test "damage that looks like an interrupted write is set aside, and costs no other entry"
+    with scenarios {
+  layout = each(Layout.all)
+  with_history_in(layout, () => {
+    before = ok("audit NaOH")
+    _ = ok(Sample.assay.arguments)
+    power_loss()
+    write_file(layout.records, contents(layout.records).replace("wine", "vine"))
+    expect ok("audit NaOH") == before
+
+    next = run_command(Sample.weigh.arguments)
+    expect next.exit_code == 0 and next.stderr.contains("saved in records.torn")
+    expect contents("journal/records.torn").contains("vine")
+    expect ok("audit NaOH").starts_with(before + next.stdout)
   })
 }
 
