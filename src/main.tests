@@ -1,8 +1,9 @@
 // These tests run the real main on a simulated machine.
 import time
+import journal/records { Entry }
 import server/scenarios {
-  CommandResult, check_all_or_nothing, check_concurrent, move_clock, power_loss, read_file_bytes,
-  remove_file, run_command, set_disk_fault, start_command, write_file,
+  CommandResult, check_all_or_nothing, check_concurrent, main_host, move_clock, power_loss,
+  read_file_bytes, remove_file, run_command, set_disk_fault, start_command, write_file,
 }
 
 // Runs a command that has to succeed, and returns what it printed.
@@ -314,10 +315,12 @@ fn with_history_in(layout: Layout, scene: fn()) {
   })
 }
 
-fn expect_damaged(command: Str) {
+fn expect_unreadable(command: Str, reason: Str) {
   failed = run_command(command)
-  expect failed.exit_code == 3 and failed.stdout == "" and failed.stderr.contains("damaged")
+  expect failed.exit_code == 3 and failed.stdout == "" and failed.stderr.contains(reason)
 }
+
+fn expect_damaged(command: Str) { expect_unreadable(command, "damaged") }
 
 test "a damaged journal is neither shown nor added to" with scenarios {
   layout = each(Layout.all)
@@ -375,6 +378,33 @@ test "a journal that has lost its spare file loses nothing" with scenarios {
     expect run_command("audit NaOH").stdout == before
     added = ok(Sample.assay.arguments)
     expect ok("audit NaOH").starts_with(before + added)
+  })
+}
+
+test "a record that's intact but doesn't fit the journal isn't passed over" with scenarios {
+  early = Entry { at: Moment.epoch(), entered: Moment.epoch(), event: :voided(6, "typo") }
+  misfit = each(
+    copy "not a record".bytes,
+    bytes.encode(Record.added("NaOH", Standard { name: "again", equivalent_mass: 1 })),
+    bytes.encode(Record.logged("unknown", early)),
+    bytes.encode(Record.logged("NaOH", early)),
+  )
+
+  with_history(() => {
+    main_host().run_function(() => {
+      var log = wal.open_blocking("journal", "records", _ => true)
+      log.append(misfit)
+      wal.ended(log)
+    })
+
+    reason = "can't replay its record 11"
+    expect_unreadable("list", reason)
+    expect_unreadable(Sample.weigh.arguments, reason)
+
+    // A journal with one file is read in another way.
+    spare = Layout.all.first_where(layout => contents(layout.records).contains("vinegar"))?.spare
+    remove_file(spare else panic("a file has the records"))
+    expect_unreadable("list", reason)
   })
 }
 
