@@ -136,8 +136,17 @@ fn stop(exit: Exit, message: Str) -> u8 {
 fn main() -> u8 {
   claim wal.BlockingLog.append.calls.size <= 1
 
+  // The command that's run is the one that was given.
+  claim cli.read<Options> called
+  claim before run(_, command) {
+    last cli.read<Options> returned options and command == options.command
+  }
+
   // The exit code doesn't mislead about whether an entry was recorded.
-  claim if result == 0 or result == Exit.output_lost.code { run never failed }
+  claim if result == 0 or result == Exit.output_lost.code {
+    run never failed and after cli.read<Options>(_, _, _, _, _) returned _ { run returned _ }
+  }
+
   claim if result == Exit.refused.code { wal.BlockingLog.append never called }
 
   options = cli.read<Options>("titrant") catch e { return cli.report(e) }

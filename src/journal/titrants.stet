@@ -46,6 +46,7 @@ pub fn Titrant.entry(self, number: Int) -> read Entry {
 
 // Returns false if the entry is out of order.
 internal fn Titrant.push(edit self, take entry: Entry) -> Bool {
+  claim result == (old @entries).all(earlier => earlier.at <= (old entry).at)
   claim @entries == if result { old @entries + [old entry] } else { old @entries }
 
   if not @can_log_at(entry.at) { return false }
