@@ -49,28 +49,59 @@ that `--journal` names.
 | 4 | It's done, but the output was lost |
 
 ## What's proved
+**Requests**
 - A replicate with a mass or a volume of zero or less is refused before its concentration is worked out.
+- The journal accepts a weighing, void, assay or standardization just when its titrant is known, its
+  time is in order and not in the future, and it has what NOTES.md says that kind of entry needs. The
+  entry has the titrant, the time and the values that were asked for.
 - A replicate's concentration, a standardization's mean and an assay's amount are the exact values,
   rounded once. No whole-number arithmetic overflows.
-- Every pass of Grubbs's test but the last drops one replicate, and at least three are kept. One is
-  dropped just when its score is above the critical value and more than three are left.
-- A standardization keeps only replicates that were weighed since the previous one.
-- It corrects each assay of its titrant since the previous one exactly once, and nothing else. Each
-  correction is the interpolation by time, and lies between the two concentrations.
-- No record changes or removes an earlier entry, and the program only writes to the journal by
-  opening its log and appending. A command appends at most one record, and only succeeds once the
-  log has confirmed it.
+
+**Standardizations**
+- A standardization saves Grubbs's test of all the replicates that were weighed since the previous
+  one and not voided, once each, and the mean of those that the test kept.
+- Each pass suspects the replicate that's farthest from the mean of those left, or the earlier of
+  two. It's dropped just when its score is above the critical value and more than three are left,
+  so at least three are kept. The first pass that drops nothing is the last. Working out the score
+  and the critical value is only tested.
+- A standardization corrects each assay of its titrant since the previous one exactly once, and
+  nothing else. Each correction is the interpolation by time, and lies between the two concentrations.
+
+**Results**
+- The table of results has one row for each assay, in order, with its original values and the
+  correction that was saved for it. The proof stops at the text of the cells.
+- If this program decided all of a titrant's entries, that correction is the interpolation between
+  the standardizations on either side of the assay, and there's none until the later one. Replay
+  doesn't work the saved figures out again, so this doesn't cover a log that something else wrote.
+
+**Saving**
+- A record adds one titrant, or one entry at the end of its own titrant's history. It changes no
+  earlier entry and no other titrant.
+- The bytes that a command appends read back as the record that was decided for it, after the folder
+  was locked and the log replayed. Replaying a record applies it as it was saved, or refuses it.
+- A command appends at most one record. One that records something only succeeds once the log has
+  confirmed it, and one that exits with 1 has appended nothing.
+- The program only writes to the journal by making and locking its folder, opening its log and
+  appending. These proofs stop at the calls to the log, which is the library server/wal.
 
 ## What's only tested
-- The choice of the suspect, its score and the critical value, against the textbook's formula and
-  separately computed values.
-- That a standardization leaves out the voided replicates and no others, and that the results match
-  each correction to its assay, against a plain model.
-- That entries survive kills, power cuts and failing disks, and that overlapping commands take
-  turns. These run on a simulated machine, and kills and overlaps on the built program too.
-- Reading the command line, and what's printed.
+- Grubbs's score and its critical value, which use floating point, against the textbook's formula
+  and separately computed values.
+- That the log gives back what was appended: that entries survive kills, power cuts and failing
+  disks, and that overlapping commands take turns. These run on a simulated machine. The built
+  program is run many times at once too, and is killed during assays and during a standardization
+  with 50,000 corrections.
+- That every record is replayed into the journal that a command then uses, and that one which is
+  refused stops the command.
+- That damage or a lost file is noticed, whichever of the log's two files holds the records. NOTES.md
+  has the cases that can't be told from a crash.
+- Reading the command line and the clock, choosing the folder and the titrant to report on, the
+  layout of tables and times, and everything that's printed other than the results' cells.
 
-Each record is checked as it's saved, by reading its bytes back into the journal first.
+## What's checked as it runs
+- Each record's bytes are read back into the journal before they're saved.
+- A log whose checksums, titrants or times don't fit together is refused.
+- A saved correction that names no assay stops the audit with a panic.
 
 ## The code
 | Layer | What it does |
