@@ -111,5 +111,5 @@ that `--journal` names.
 | src/storage/ | The write-ahead log, and the lock on it |
 | src/main.stet, src/reports.stet | The command and its output |
 
-Every command replays the whole journal. With 200,000 entries, one takes under 0.2 s and up to
-about 120 MB.
+Every command replays the whole journal. With 200,000 entries, one takes about 0.1 s, and
+printing them all takes about 0.3 s and 120 MB.
