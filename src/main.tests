@@ -381,6 +381,19 @@ test "a journal that has lost its spare file loses nothing" with scenarios {
   })
 }
 
+test "two reads of a journal that has lost its spare file both succeed" with scenarios {
+  with_history_in(:as_made, () => {
+    before = ok("list")
+    remove_file(Layout.as_made.spare)
+    set_disk_fault(:slow(1s))
+    readers = [start_command("list"), start_command("list")]
+    for reader in readers {
+      expect reader.wait_for_exit(1m) == 0
+      expect reader.stdout() == before
+    }
+  })
+}
+
 test "a record that's intact but doesn't fit the journal isn't passed over" with scenarios {
   early = Entry { at: Moment.epoch(), entered: Moment.epoch(), event: :voided(6, "typo") }
   misfit = each(
