@@ -23,6 +23,9 @@ claim never uses files except [
   wal.BlockingLog.append,
 ]
 
+// Opening the log may change its files, so no command does that without taking a turn alone.
+claim before wal.open_blocking(_, _, _) { last io.lock(shared: false) returned _ }
+
 // Records titrant standardizations, and corrects assays for drift.
 data Options {
   journal: cli.File?,  // the journal's folder, which is ./journal otherwise
