@@ -46,3 +46,5 @@
   entry isn't shown, and the next command that writes moves its bytes to records.torn and says so.
 - The records may be in records.0 or records.1, and move between them, so back up the whole folder.
   Losing the one that holds them is damage, but a folder that has lost both reads as empty.
+- A journal that has lost only the other file is mended by the next command, even one that just
+  reads. That command needs permission to write, and the file that it makes is private to its user.

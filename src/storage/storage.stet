@@ -11,19 +11,25 @@ import server/wal
 
 const log_name = "records"
 
-// Reads the journal, which takes only permission to read. One that doesn't exist is empty.
+// Reads the journal, which takes only permission to read, unless it lacks one of its two files. One
+// that doesn't exist is empty.
 pub fn load(folder: Path) -> Journal fails error.Error | io.Error {
   var loaded = Journal()
   if not io.exists(folder) { return loaded }
 
-  _lock = io.lock("{folder}/", shared: true)
+  shared_lock = io.lock("{folder}/", shared: true)
   file_count = [0, 1].count(index => io.exists("{folder}/{log_name}.{index}"))
   match file_count {
     0 => {}
 
     // Either a crash interrupted the making of the log, or it has lost one of its two files. Only
-    // opening it tells which, by finishing the job or failing.
-    1 => _ = wal.open_blocking(folder, log_name, saved => replay(edit loaded, saved))
+    // opening it tells which, by finishing the job or failing. That writes, so it can't share a
+    // turn.
+    1 => {
+      _ = take shared_lock
+      _lock = io.lock("{folder}/")
+      _ = wal.open_blocking(folder, log_name, saved => replay(edit loaded, saved))
+    }
     else => wal.read(folder, log_name, saved => replay(edit loaded, saved))
   }
 
