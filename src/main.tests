@@ -97,6 +97,14 @@ test "a mistyped folder isn't made into a journal" with scenarios {
   })
 }
 
+test "a refused entry doesn't hide that a lost journal is being started again" with scenarios {
+  with_titrant(() => {
+    for layout in Layout.all { remove_file(layout.records) }
+    expect run_command("weigh NaOH 1 1") == refused("the journal has no titrant named NaOH")
+    expect run_command(Sample.add.arguments).stderr.contains("a new empty one was created")
+  })
+}
+
 test "an entry whose output is lost is still recorded" with scenarios {
   with_titrant(() => {
     process = start_command("weigh NaOH 1 1")
