@@ -97,6 +97,25 @@ test "a mistyped folder isn't made into a journal" with scenarios {
   })
 }
 
+// The ways for there to be no journal.
+type Vacancy = no_folder | empty_folder | other_files
+
+test "where there's no journal, only adding a titrant changes the disk" with scenarios {
+  command = each(
+    Sample.all.filter(sample => sample != :add).map(sample => copy sample.arguments)
+      + ["list", "audit NaOH"]
+  )
+  scenarios.run(main, autostart: false, () => {
+    vacancy = each(Vacancy.all)
+    if vacancy is not :no_folder { write_file("journal/notes.txt", "not a journal") }
+    if vacancy is :empty_folder { remove_file("journal/notes.txt") }
+
+    before = main_host().edit_disk(disk => (disk.files, disk.folders))
+    expect run_command(command).exit_code == if command == "list" { 0 } else { 1 }
+    expect main_host().edit_disk(disk => (disk.files, disk.folders)) == before
+  })
+}
+
 test "a refused entry doesn't hide that a lost journal is being started again" with scenarios {
   with_titrant(() => {
     for layout in Layout.all { remove_file(layout.records) }
