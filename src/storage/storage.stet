@@ -18,8 +18,7 @@ pub fn load(folder: Path) -> Journal fails error.Error | io.Error {
   if not io.exists(folder) { return loaded }
 
   shared_lock = io.lock("{folder}/", shared: true)
-  file_count = [0, 1].count(index => io.exists("{folder}/{log_name}.{index}"))
-  match file_count {
+  match file_count(folder) {
     0 => {}
 
     // Either a crash interrupted the making of the log, or it has lost one of its two files. Only
@@ -56,12 +55,15 @@ pub fn update<E>(folder: Path, decide: fn(Journal) -> Record fails E) -> Journal
   // The entry that a command goes on to print is the one that was saved.
   claim if succeeds { last ask returned record and ends_with(result, record) }
 
+  // Neither the folder nor the log is made for a request that an empty journal would refuse.
   if not io.exists(folder) {
-    _ = decide(Journal())  // A refusal here keeps a mistyped path from leaving a folder behind.
+    _ = decide(Journal())
     io.make_folders(folder)
   }
 
   _lock = io.lock("{folder}/")
+  if file_count(folder) == 0 { _ = decide(Journal()) }
+
   var loaded = Journal()
   var log = wal.open_blocking(folder, log_name, saved => replay(edit loaded, saved))
 
@@ -70,6 +72,11 @@ pub fn update<E>(folder: Path, decide: fn(Journal) -> Record fails E) -> Journal
   if not replay(edit loaded, saved) { panic("a new record follows from the journal") }
   log.append(saved)
   loaded
+}
+
+// Returns how many of the log's two files are there.
+fn file_count(folder: Path) -> Int {
+  [0, 1].count(index => io.exists("{folder}/{log_name}.{index}"))
 }
 
 spec fn ends_with(loaded: Journal, record: Record) -> Bool {
