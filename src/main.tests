@@ -473,3 +473,20 @@ test "a journal that has lost its records doesn't pass for an empty one" with sc
 test "a crash leaves a standardization whole or absent once the records have moved" with scenarios {
   with_history_in(:moved, () => check_all_or_nothing(Sample.standardize.arguments, reads: views))
 }
+
+// The built program wrote these files, for the commands in README.md. Don't make them again: they
+// stand for the journals that labs already have.
+const earlier_journal = embed "samples/"
+
+test "a journal that an earlier build wrote can be read and added to" with scenarios {
+  scenarios.run(main, autostart: false, () => {
+    for (name, saved) in earlier_journal { write_file("journal/{name}", saved) }
+    expect ok("results NaOH") == """
+      entry  time                  sample        µL       mol/L      µmol  corrected mol/L  corrected µmol
+      #6     2026-12-02T10:00:00Z  vinegar-7  18420  0.10009578  1843.764       0.09987206        1839.643
+
+      """
+    expect ok("assay NaOH wine 1000 --at 2026-12-04T09:00:00Z")
+      == "#13 2026-12-04T09:00:00Z assay of wine: 1000 µL, 0.09964834 mol/L, 99.648 µmol\n"
+  })
+}
