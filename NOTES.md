@@ -4,7 +4,23 @@
 - **How strict is Grubbs's test?** The spec gives no level. It's two-sided at 5%, and is repeated
   on the rest after each drop.
 - **What if the test finds an outlier among the last three replicates?** Three have to remain, so
-  it stays in the mean, and the standardization is recorded with a warning. A lab might prefer a refusal.
+  it stays in the mean, and the standardization is recorded with a warning. A lab might prefer a refusal:
+  one dropped digit among three masses makes the mean 30% low, and `results` doesn't repeat the warning.
+- **Should replicates have to agree within some limit?** There's none, and two outliers can hide each
+  other from Grubbs's test. Masses of 250000, 250100, 249900, 25000 and 25010 µg, at one volume, give
+  "no outlier" and a mean that's 36% low.
+- **Should a mistaken standardization or assay be withdrawable?** Neither is. The assays that a bad
+  standardization corrected keep those corrections, even after a good one follows.
+- **Which time does a standardization stand for?** That of its own entry, and not of its replicates,
+  however old they are. If it's entered days late, the drift is spread over too long a span, and
+  `--at` can't put it before an assay that was logged meanwhile. The replicates' time could be used.
+- **Should a lost end of the journal be noticed?** A copy that was cut short can read as complete, with
+  no warning, and the lost entries' numbers are then used again. Noticing it would take a count
+  that's kept outside the log, and a second write for each entry.
+- **What if an entry was made while the clock was far ahead?** Its titrant takes no more entries until
+  that time comes, so the lab has to add it again under another name. A command could override that.
+- **Should names that look alike be one titrant?** `NaOH`, `naoh` and `NaOH ` with a trailing space are
+  three. And an invisible character, such as a zero-width space, doesn't count as blank.
 - **What is an assay's result?** The spec names no analyte. An assay records a sample and a volume,
   and its result is the amount of titrant used, in micromoles.
 - **Are purity and blanks corrected for?** No. A titrant has one primary standard, with one
@@ -44,7 +60,8 @@
   reads as the entries before the cut, so check that a backup is complete.
 - Damage to the last entry written before a power loss can look like an interrupted write too. That
   entry isn't shown, and the next command that writes moves its bytes to records.torn and says so.
+  That replaces what records.torn held before.
 - The records may be in records.0 or records.1, and move between them, so back up the whole folder.
-  Losing the one that holds them is damage, but a folder that has lost both reads as empty.
+  Losing the one that holds them is damage, but a folder in which both are lost or emptied reads as empty.
 - A journal that has lost only the other file is mended by the next command, even one that just
   reads. That command needs permission to write, and the file that it makes is private to its user.
