@@ -77,12 +77,15 @@ that `--journal` names.
 **Saving**
 - A record adds one titrant, or one entry at the end of its own titrant's history. It changes no
   earlier entry and no other titrant.
-- The bytes that a command appends read back as the record that was decided for it, after the folder
-  was locked and the log replayed. Replaying a record applies it as it was saved, or refuses it.
+- The bytes that a command appends read back as the record that was decided for it. Replaying a
+  record applies it as it was saved, or refuses it.
+- A command takes the folder's exclusive lock before it opens the log for writing, and opens the log
+  before it decides what to record. That it keeps the lock until it's done is only tested.
 - A command appends at most one record. One that records something only succeeds once the log has
   confirmed it, and one that exits with 1 has appended nothing.
 - The program only writes to the journal by making and locking its folder, opening its log and
-  appending. These proofs stop at the calls to the log, which is the library server/wal.
+  appending. These proofs stop at the calls to the log, which is the library server/wal. Opening
+  the log can change its files, as when it sets aside an interrupted write.
 
 ## What's only tested
 - Grubbs's score and its critical value, which use floating point, against the textbook's formula
@@ -95,6 +98,7 @@ that `--journal` names.
   refused stops the command.
 - That damage or a lost file is noticed, whichever of the log's two files holds the records. NOTES.md
   has the cases that can't be told from a crash.
+- That only `add` makes a journal, and that one which an earlier build wrote can still be used.
 - Reading the command line and the clock, choosing the folder and the titrant to report on, the
   layout of tables and times, and everything that's printed other than the results' cells.
 
