@@ -476,7 +476,7 @@ test "a crash leaves a standardization whole or absent once the records have mov
 
 // The built program wrote these files, for the commands in README.md. Don't make them again: they
 // stand for the journals that labs already have.
-const earlier_journal = embed "samples/"
+const earlier_journal = embed "samples/ordinary/"
 
 test "a journal that an earlier build wrote can be read and added to" with scenarios {
   scenarios.run(main, autostart: false, () => {
@@ -488,5 +488,58 @@ test "a journal that an earlier build wrote can be read and added to" with scena
       """
     expect ok("assay NaOH wine 1000 --at 2026-12-04T09:00:00Z")
       == "#13 2026-12-04T09:00:00Z assay of wine: 1000 µL, 0.09964834 mol/L, 99.648 µmol\n"
+  })
+}
+
+// An earlier build wrote these too. They have a standardization from replicates that disagree,
+// names that look alike, and a name, a standard, a sample and a reason that are only U+200B.
+const misleading_journal = embed "samples/misleading/"
+
+fn with_misleading_journal(scene: fn()) {
+  scenarios.run(main, autostart: false, () => {
+    for (name, saved) in misleading_journal { write_file("journal/{name}", saved) }
+    scene()
+  })
+}
+
+test "misleading entries that an earlier build recorded read as they did" with scenarios {
+  with_misleading_journal(() => {
+    expect ok("list") == """
+      titrant  mol/L       standardized          replicates waiting
+      NaOH     0.07000000  2026-12-03T09:00:00Z  0
+      naoh     -           never                 0
+      NaOH     -           never                 0
+      \u{200b}         -           never                 0
+
+      """
+    expect ok("results NaOH") == """
+      entry  time                  sample    µL       mol/L     µmol  corrected mol/L  corrected µmol
+      #5     2026-12-02T09:00:00Z  \u{200b}        1000  0.10000000  100.000       0.08500000          85.000
+
+      """
+    audit = ok("audit NaOH")
+    expect audit.contains("voided #6: \u{200b}\n")
+    expect audit.contains("standardized: 0.07000000 mol/L, the mean of #7 #8 #9\n")
+    expect ok("audit \u{200b}") == "\u{200b}, standardized against \u{200b} at 20 g/mol\n"
+  })
+}
+
+test "each titrant with a misleading name takes new entries under that exact name" with scenarios {
+  // Their equivalent masses differ, so the concentration shows which was reached.
+  (name, concentration) = each(
+    ("NaOH", "0.10000000"),
+    ("naoh", "0.20000000"),
+    ("'NaOH '", "0.40000000"),
+    ("\u{200b}", "0.50000000"),
+  )
+
+  with_misleading_journal(() => {
+    at = "--at 2026-12-04T09:00:00Z"
+    for _ in 0..4 { _ = ok("weigh {name} 250000 25000 {at}") }
+    _ = ok("void {name} {if name == "NaOH" { 12 } else { 1 }} spilled {at}")
+    expect ok("standardize {name} {at}").contains("standardized: {concentration} mol/L")
+    _ = ok("assay {name} wine 1000 {at}")
+    expect ok("results {name}").contains("wine    1000  {concentration}")
+    _ = ok(Sample.add.arguments)
   })
 }
