@@ -159,6 +159,68 @@ test "a standardization shows each pass of Grubbs's test" with scenarios {
   })
 }
 
+fn disagreement(kept: Str) -> CommandResult {
+  refused(
+    "the replicates disagree by more than 2% ({kept}), so void a mistaken one or weigh another"
+  )
+}
+
+test "a missing digit among three replicates is refused, until a fourth outweighs it"
+    with scenarios {
+  with_titrant(() => {
+    _ = ok("add KOH --standard KHP --equivalent-mass 204.2212")
+    _ = ok("weigh KOH 511000 25110 --at 2026-12-03T09:00:00Z")
+    _ = ok("weigh KOH 50940 25040 --at 2026-12-03T09:10:00Z")
+    _ = ok("weigh KOH 513200 25210 --at 2026-12-03T09:20:00Z")
+    expect run_command("standardize KOH --at 2026-12-03T09:30:00Z")
+      == disagreement("#1 0.09964910 mol/L, #2 0.00996148 mol/L, #3 0.09968114 mol/L")
+
+    expect ok("weigh KOH 509400 25040 --at 2026-12-03T09:25:00Z")
+      == "#4 2026-12-03T09:25:00Z replicate: 509400 µg, 25040 µL, 0.09961478 mol/L\n"
+    expect ok("standardize KOH --at 2026-12-03T09:30:00Z") == """
+      #5 2026-12-03T09:30:00Z standardized: 0.09964834 mol/L, the mean of #1 #3 #4
+        Grubbs's test of 4: G = 1.500000 for #2, critical 1.481250, dropped
+        Grubbs's test of 3: G = 1.011254 for #4, critical 1.154305, no outlier
+
+      """
+  })
+}
+
+test "two slips that hide each other are refused, until they're voided" with scenarios {
+  with_titrant(() => {
+    for mass in [250_000, 250_100, 249_900, 25_000, 25_010] { _ = ok("weigh NaOH {mass} 12250") }
+    good = "#1 0.20408163 mol/L, #2 0.20416327 mol/L, #3 0.20400000 mol/L"
+    expect run_command("standardize NaOH")
+      == disagreement("{good}, #4 0.02040816 mol/L, #5 0.02041633 mol/L")
+
+    for number in [4, 5] { _ = ok("void NaOH {number} 'a digit is missing'") }
+    expect ok("standardize NaOH").contains("0.20408163 mol/L, the mean of #1 #2 #3\n")
+  })
+}
+
+test "replicates may be exactly 2% apart, and no more" with scenarios {
+  with_titrant(() => {
+    expect ok(weigh_all([247_500, 250_000, 252_500], "2027-01-04T09:00:00Z"))
+      .contains("standardized: 0.10000000 mol/L")
+    expect run_command(weigh_all([247_499, 250_000, 252_500], "2027-01-05T09:00:00Z"))
+      == disagreement("#5 0.09899960 mol/L, #6 0.10000000 mol/L, #7 0.10100000 mol/L")
+  })
+}
+
+test "replicates that disagree correct nothing, and even a dropped one still waits" with scenarios {
+  with_titrant(() => {
+    _ = ok(weigh_all([250_000, 250_000, 250_000], "2027-01-01T09:00:00Z"))
+    _ = ok("assay NaOH vinegar 20000 --at 2027-01-02T09:00:00Z")
+    standardize = weigh_all([240_000, 2_500_000, 250_000, 260_000], "2027-01-05T09:00:00Z")
+    before = ok("audit NaOH") + ok("results NaOH")
+    expect run_command(standardize)
+      == disagreement("#6 0.09600000 mol/L, #8 0.10000000 mol/L, #9 0.10400000 mol/L")
+    expect ok("audit NaOH") + ok("results NaOH") == before
+    expect ok("list").ends_with("  4\n")
+    _ = ok("void NaOH 7 'a digit too many'")
+  })
+}
+
 test "an assay is logged against the latest standardization" with scenarios {
   with_titrant(() => {
     expect run_command("assay NaOH vinegar 18420")
