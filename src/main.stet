@@ -11,6 +11,7 @@ import system
 import journal/records { Label, Record, Standard }
 import journal/titrants { Refusal, Request }
 import server/wal
+import statistics/grubbs
 import statistics/titration { EquivalentMass }
 import ./reports
 
@@ -25,6 +26,19 @@ claim never uses files except [
 
 // Opening the log may change its files, so no command does that without taking a turn alone.
 claim before wal.open_blocking(_, _, _) { last io.lock(shared: false) returned _ }
+
+// No command saves a standardization whose replicates disagree, or that's far from any of them.
+claim before wal.BlockingLog.append(_, appended) {
+  if bytes.try_decode<Record>(appended) is some(:logged(_, entry))
+      and entry.event is :standardized(new) {
+    kept = new.screening.kept
+    grubbs.are_within_two_percent(kept, new.concentration) and every replicate in kept {
+      98 * new.concentration.units
+        <= 100 * replicate.concentration.units
+        <= 102 * new.concentration.units
+    }
+  }
+}
 
 // Records titrant standardizations, and corrects assays for drift.
 data Options {

@@ -23,6 +23,15 @@ pub data Pass { size: Int, suspect: Replicate, score: Score, critical: Score, ve
 
 pub data Screening { passes: List<Pass>, kept: List<Replicate> }
 
+// Whether no two of the replicates differ by more than 2% of `mean`.
+pub spec fn are_within_two_percent(replicates: [Replicate], mean: Concentration) -> Bool {
+  every one in replicates {
+    every other in replicates {
+      50 * (one.concentration.units - other.concentration.units) <= mean.units
+    }
+  }
+}
+
 // Tests the replicates, and tests the rest again each time that one is dropped.
 pub fn screen(replicates: [Replicate]) -> Screening {
   require replicates.size >= min_replicates
