@@ -3,12 +3,6 @@
 ## Open questions about the spec
 - **How strict is Grubbs's test?** The spec gives no level. It's two-sided at 5%, and is repeated
   on the rest after each drop.
-- **What if the test finds an outlier among the last three replicates?** Three have to remain, so
-  it stays in the mean, and the standardization is recorded with a warning. A lab might prefer a refusal:
-  one dropped digit among three masses makes the mean 30% low, and `results` doesn't repeat the warning.
-- **Should replicates have to agree within some limit?** There's none, and two outliers can hide each
-  other from Grubbs's test. Masses of 250000, 250100, 249900, 25000 and 25010 µg, at one volume, give
-  "no outlier" and a mean that's 36% low.
 - **Should a mistaken standardization or assay be withdrawable?** Neither is. The assays that a bad
   standardization corrected keep those corrections, even after a good one follows.
 - **Which time does a standardization stand for?** That of its own entry, and not of its replicates,
@@ -38,6 +32,10 @@
 6. No original value is ever erased or changed.
 7. Every recorded entry survives a crash, and a standardization is never recorded without its
    corrections.
+8. No new standardization is recorded from kept replicates that are more than 2% apart.
+9. A refused command records nothing.
+10. Every journal that could be read before still reads the same. So a new refusal is for new entries
+    alone, and never applies to replaying a record or to finding a titrant.
 
 ## Other rules that a user would notice
 - A titrant's entries are numbered from 1, and their times never go backward. So an assay can't be
@@ -45,6 +43,10 @@
 - `--at` can't be in the future. The audit shows when such an entry was really made.
 - A standardization's time is that of its own entry, and has to be later than the previous one's.
 - A standardization uses every replicate since the previous one that isn't voided, and needs three.
+- The 2% limit is on the rounded concentrations and the rounded mean, and exactly 2% is accepted.
+  Dropped and voided replicates don't count. The refusal lists each replicate that was kept.
+- Within that limit, an outlier among the last three stays in the mean, and the standardization is
+  recorded with a warning, which `results` doesn't repeat.
 - Only a replicate that's still waiting can be voided, and it stays in the audit with the reason.
   Assays and standardizations can't be withdrawn.
 - Of two replicates that are equally far from the mean, the earlier is tested first.

@@ -37,6 +37,10 @@ entry  time                  sample        µL       mol/L      µmol  corrected
 #6     2026-12-02T10:00:00Z  vinegar-7  18420  0.10009578  1843.764       0.09987206        1839.643
 ```
 
+A standardization is refused if the highest and the lowest replicate that Grubbs's test kept differ
+by more than 2% of the mean. Every replicate stays waiting, so void a mistaken one or weigh another. A
+smaller slip can pass, so still check each replicate as you enter it.
+
 Without `--at`, an entry has the current time. The journal is kept in ./journal, or in the folder
 that `--journal` names.
 
@@ -60,6 +64,8 @@ that `--journal` names.
 **Standardizations**
 - A standardization saves Grubbs's test of all the replicates that were weighed since the previous
   one and not voided, once each, and the mean of those that the test kept.
+- No new standardization is saved whose kept replicates are more than 2% of its mean apart, so the mean
+  is within 2% of each of them. One that's within the limit is never refused for that.
 - Each pass suspects the replicate that's farthest from the mean of those left, or the earlier of
   two. It's dropped just when its score is above the critical value and more than three are left,
   so at least three are kept. The first pass that drops nothing is the last. Working out the score

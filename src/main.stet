@@ -24,21 +24,11 @@ claim never uses files except [
   wal.BlockingLog.append,
 ]
 
+// Only `run` saves a record, so its claims cover every one.
+claim never uses wal.BlockingLog.append except [run]
+
 // Opening the log may change its files, so no command does that without taking a turn alone.
 claim before wal.open_blocking(_, _, _) { last io.lock(shared: false) returned _ }
-
-// No command saves a standardization whose replicates disagree, or that's far from any of them.
-claim before wal.BlockingLog.append(_, appended) {
-  if bytes.try_decode<Record>(appended) is some(:logged(_, entry))
-      and entry.event is :standardized(new) {
-    kept = new.screening.kept
-    grubbs.are_within_two_percent(kept, new.concentration) and every replicate in kept {
-      98 * new.concentration.units
-        <= 100 * replicate.concentration.units
-        <= 102 * new.concentration.units
-    }
-  }
-}
 
 // Records titrant standardizations, and corrects assays for drift.
 data Options {
@@ -116,6 +106,19 @@ fn run(folder: Path, command: Command) -> Text {
   }
 
   claim before Journal.log(_, name, request, at, now) { asks_for(command, name, request, at, now) }
+
+  // No command saves a standardization whose replicates disagree, or that's far from any of them.
+  claim before wal.BlockingLog.append(_, appended) {
+    if bytes.try_decode<Record>(appended) is some(:logged(_, entry))
+        and entry.event is :standardized(new) {
+      kept = new.screening.kept
+      grubbs.are_within_two_percent(kept, new.concentration) and every replicate in kept {
+        98 * new.concentration.units
+          <= 100 * replicate.concentration.units
+          <= 102 * new.concentration.units
+      }
+    }
+  }
 
   match command {
     :add(name, options) => {

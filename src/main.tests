@@ -149,10 +149,10 @@ test "a standardization shows each pass of Grubbs's test" with scenarios {
       """
     expect run_command(weigh_all([250_000, 250_000], "2027-01-04T09:00:00Z"))
       == refused("a standardization needs 3 replicates, and the titrant has 2 waiting")
-    expect run_command(weigh_all([280_000], "2027-01-04T09:00:00Z"))
+    expect run_command(weigh_all([253_000], "2027-01-04T09:00:00Z"))
       == refused("a standardization has to be later than the previous one")
     expect ok("standardize NaOH --at 2027-01-05T09:00:00Z") == """
-      #9 2027-01-05T09:00:00Z standardized: 0.10400000 mol/L, the mean of #6 #7 #8
+      #9 2027-01-05T09:00:00Z standardized: 0.10040000 mol/L, the mean of #6 #7 #8
         Grubbs's test of 3: G = 1.154701 for #8, critical 1.154305, WARNING: an outlier, but kept to leave three
 
       """

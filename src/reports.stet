@@ -169,6 +169,10 @@ pub fn explain(refusal: Refusal) -> Text {
     :not_waiting(number) => "#{number} isn't a replicate that's waiting to be used"
     :too_few_replicates(count) => "a standardization needs {grubbs.min_replicates} replicates, and the titrant has {count} waiting"
     :same_time_as_previous => "a standardization has to be later than the previous one"
+    :replicates_disagree(kept) => {
+      values = kept.map(each => "#{each.number} {each.concentration} mol/L").join(", ")
+      "the replicates disagree by more than {grubbs.max_range_percent}% ({values}), so void a mistaken one or weigh another"
+    }
     :not_standardized => "the titrant hasn't been standardized yet"
     :in_future => "that time is in the future"
     :before_latest_entry(at) => "that's earlier than the titrant's latest entry, at {timestamp(at)}"

@@ -1,4 +1,6 @@
 import bytes
+import statistics/grubbs { Replicate }
+import statistics/titration { MolesPerLitre }
 import ./records { Event }
 
 const phthalate = Standard { name: "KHP", equivalent_mass: 204.2212 }
@@ -33,10 +35,18 @@ test "a label is one line that isn't blank" {
 }
 
 // The rest of this file compares the journal with a plain model of the spec. The model leaves the
-// choice of outliers to the journal, since grubbs.tests checks that.
+// choice of outliers to grubbs.screen, since grubbs.tests checks that.
 type Name = acid | base
 type Minutes = Int where 0 <= it <= 3
-type Action = weigh(u8) | void_oldest | void(Back) | assay | weigh_three_and_standardize(u8, u8, u8)
+
+type Action =
+  | weigh(u8)
+  | void_oldest
+  | void(Back)
+  | assay
+  | weigh_three_and_standardize(u8, u8, u8)
+  | start_over_and_standardize(size: u8, offsets: [u8; 3])  // These are at most 2.55% apart.
+
 type Back = Int where -1 <= it <= 6  // This counts back from the latest entry, of whatever kind.
 data Step { name: Name, wait: Minutes, action: Action }
 
@@ -62,8 +72,7 @@ fn Journal.try_log(edit self, name: Label, minute: Int, request: Request) -> Eve
   @titrant(name).entries.last()?.event
 }
 
-fn Model.weigh(edit self, edit real: Journal, name: Label, minute: Int, size: u8) {
-  mass = Int(size) * size
+fn Model.weigh(edit self, edit real: Journal, name: Label, minute: Int, mass: Int) {
   expect (real.try_log(name, minute, :weigh(mass, 1000)) is not none) == (mass > 0)
   if mass == 0 { return }
   @entry_count += 1
@@ -85,16 +94,26 @@ fn Model.standardize(edit self, edit real: Journal, name: Label, minute: Int) {
     return
   }
 
-  some(:standardized(new)) = event else panic("it should have been accepted")
-  for pass in new.screening.passes {
-    expect pass.size == @waiting.size
-    if pass.verdict is :dropped {
-      @waiting.retain(((number, _)) => number != pass.suspect.number)
-    }
+  screening = grubbs.screen(@waiting.map(((number, units)) => Replicate {
+    number,
+    concentration: MolesPerLitre.units(units),
+  }))
+
+  var kept = copy @waiting
+  for pass in screening.passes {
+    expect pass.size == kept.size
+    if pass.verdict is :dropped { kept.retain(((number, _)) => number != pass.suspect.number) }
   }
 
-  mean = nearest(@waiting.sum(((_, units)) => units), @waiting.size)
-  expect new.concentration.units == mean
+  values = kept.map(((_, units)) => units).sorted()
+  mean = nearest(values.sum(), values.size)
+  if values[values.size - 1] - values[0] > mean / 50 {
+    expect event is none
+    return
+  }
+
+  some(:standardized(new)) = event else panic("it should have been accepted")
+  expect new.screening == screening and new.concentration.units == mean
   if @latest is some((then, was)) {
     for edit assay in @assays {
       if assay.corrected is not none { continue }
@@ -110,7 +129,7 @@ fn Model.standardize(edit self, edit real: Journal, name: Label, minute: Int) {
 
 fn Model.act(edit self, edit real: Journal, name: Label, minute: Int, action: Action) {
   match action {
-    :weigh(size) => @weigh(edit real, name, minute, size)
+    :weigh(size) => @weigh(edit real, name, minute, Int(size) * size)
     :void_oldest => @void(edit real, name, minute, @waiting.first()?.0 else @entry_count)
     :void(back) => @void(edit real, name, minute, @entry_count - back)
     :assay => {
@@ -120,7 +139,15 @@ fn Model.act(edit self, edit real: Journal, name: Label, minute: Int, action: Ac
       @assays.push(ModelAssay { number: @entry_count, minute, original })
     }
     :weigh_three_and_standardize(first, second, third) => {
-      for size in [first, second, third] { @weigh(edit real, name, minute, size) }
+      for size in [first, second, third] { @weigh(edit real, name, minute, Int(size) * size) }
+      @standardize(edit real, name, minute)
+    }
+    :start_over_and_standardize(size, offsets) => {
+      for (number, _) in copy @waiting { @void(edit real, name, minute, number) }
+      for offset in offsets {
+        @weigh(edit real, name, minute, (Int(size) + 1) * (10_000 + Int(offset)))
+      }
+
       @standardize(edit real, name, minute)
     }
   }

@@ -29,6 +29,7 @@ pub type Refusal =
   | not_waiting(replicate: Int)
   | too_few_replicates(Int)
   | same_time_as_previous
+  | replicates_disagree(kept: List<Replicate>)
   | not_standardized
   | in_future
   | before_latest_entry(at: Moment)
@@ -157,8 +158,16 @@ pub spec fn Titrant.allows(self, request: Request, at: Moment, now: Moment) -> B
     :void(number, _) => @is_waiting(number)
     :assay(_, volume) => volume > 0 and @current() is not none
     :standardize => @waiting_replicates().size >= 3
-      and if @current() is some(previous) { previous.at < at }
+      and (if @current() is some(previous) { previous.at < at })
+      and @kept_replicates_agree()
   }
+}
+
+spec fn Titrant.kept_replicates_agree(self) -> Bool {
+  require @waiting_replicates().size >= 3
+
+  kept = grubbs.screen(@waiting_replicates()).kept
+  grubbs.are_within_two_percent(kept, titration.mean(kept.map(each => each.concentration)))
 }
 
 // Returns the entry for work that was done at `at`, or fails with the reason to refuse it.
@@ -209,6 +218,10 @@ pub fn Titrant.decide(self, request: Request, at: Moment, now: Moment) -> Entry 
     kept.size >= 3 and is_rounded_quotient(new.concentration.units, total, kept.size, :half_even)
   }
 
+  claim if succeeds and result.event is :standardized(new) {
+    grubbs.are_within_two_percent(new.screening.kept, new.concentration)
+  }
+
   // It corrects the assays since the previous one. The first has nothing to correct.
   claim if succeeds and result.event is :standardized(new) {
     if @current() is some(previous) {
@@ -256,13 +269,16 @@ fn Titrant.standardize(self, at: Moment) -> Standardization {
   waiting = @waiting_replicates()
   if waiting.size < grubbs.min_replicates { fail Refusal.too_few_replicates(waiting.size) }
 
+  // There would be no span to interpolate over.
+  if @current()?.at == at { fail Refusal.same_time_as_previous }
+
   screening = grubbs.screen(waiting)
   concentration = titration.mean(screening.kept.map(replicate => replicate.concentration))
+  if not grubbs.agree(screening.kept, concentration) {
+    fail Refusal.replicates_disagree(screening.kept)
+  }
+
   previous = @current() else return Standardization { concentration, screening, corrections: [] }
-
-  // There's no span to interpolate over.
-  if previous.at == at { fail Refusal.same_time_as_previous }
-
   corrections = @corrections(previous, Point { at, concentration })
   Standardization { concentration, screening, corrections }
 }

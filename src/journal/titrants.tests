@@ -60,6 +60,26 @@ test "each standardization needs three replicates of its own" {
   expect titrant.standardize_with(2, [500_000]).concentration == 0.2
 }
 
+test "the limit is 2% of the mean of those kept, whatever was dropped or voided" {
+  var titrant = fresh()
+  _ = titrant.log(1, :weigh(500_000, 25_000))
+  _ = titrant.log(1, :void(1, "typo"))
+  expect titrant.standardize_with(1, [252_500, 25_000, 247_500, 250_000]).concentration == 0.1
+
+  // Those kept are just as far apart, but their mean is a little lower.
+  expect titrant.standardize_with(2, [
+    252_500, 2_500_000, 247_500, 249_999,
+  ]) fails :replicates_disagree(_)
+}
+
+test "the limit is on the mean as it's recorded, after rounding" {
+  var titrant = fresh()
+
+  // These give 99, 99, 101 and 100 units of the last place, whose mean is 99.75.
+  for mass in [99, 99, 101, 100] { _ = titrant.log(1, :weigh(mass, 1_000_000)) }
+  expect titrant.standardize_with(1, []).concentration == 0.000001
+}
+
 test "two standardizations can't have the same time" {
   var titrant = fresh()
   _ = titrant.standardize_with(1, [1, 1, 1])

@@ -1,10 +1,12 @@
-// Grubbs's test for an outlier, two-sided at 5%.
+// Grubbs's test for an outlier, two-sided at 5%, and how closely the replicates that it keeps have
+// to agree.
 pub module
 
 import math { pi }
 import ./titration { Concentration }
 
 pub const min_replicates = 3
+pub const max_range_percent = 2
 const significance = 0.05
 const halvings = 53  // A bisection has then used up the precision of an F64.
 
@@ -30,6 +32,17 @@ pub spec fn are_within_two_percent(replicates: [Replicate], mean: Concentration)
       50 * (one.concentration.units - other.concentration.units) <= mean.units
     }
   }
+}
+
+// Whether the highest and the lowest are close enough for their mean to be recorded. The test alone
+// doesn't ensure that, since it has to keep three, and two outliers can hide each other.
+pub fn agree(replicates: [Replicate], mean: Concentration) -> Bool {
+  require not replicates.is_empty()
+  claim result == are_within_two_percent(replicates, mean)
+
+  units = replicates.map(replicate => replicate.concentration.units)
+  (some(lowest), some(highest)) = (units.min(), units.max()) else panic("there's a replicate")
+  (i128(highest) - lowest) * 100 <= i128(mean.units) * max_range_percent
 }
 
 // Tests the replicates, and tests the rest again each time that one is dropped.

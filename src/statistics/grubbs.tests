@@ -54,6 +54,12 @@ test "the largest concentrations keep their differences" {
   expect verdicts([most, 0.00000001, most, most]) == [(2, :dropped), (1, :no_outlier)]
 }
 
+test "agreement doesn't overflow at the largest concentrations" {
+  most: Concentration = MolesPerLitre.units(Int.max_value())
+  expect agree(numbered([most, most - 0.00000001, most]), most)
+  expect not agree(numbered([most, 0.00000001, most]), most)
+}
+
 test "each pass matches the textbook's formula" (first: [u16; 3], more: List<u16>) {
   var left = numbered((first[..] + more).map(units => MolesPerLitre.units(Int(units) + 1)))
   screening = screen(left)
