@@ -72,6 +72,31 @@ test "a refused entry leaves the journal as it was" with scenarios {
   })
 }
 
+fn add(name: Str) -> Text { "add '{name}' --standard KHP --equivalent-mass 204.2212" }
+
+fn looks_like(existing: Str) -> CommandResult {
+  refused("that name looks too much like that of the titrant \"{existing}\"")
+}
+
+test "a name that looks like a titrant's is refused, and doesn't reach it" with scenarios {
+  name = each("naoh", "NaOH ", "naoh ", "Na\u{200b}OH")
+  with_titrant(() => {
+    before = ok("list")
+    expect run_command(add(name)) == looks_like("NaOH")
+    expect run_command("weigh '{name}' 1 1") == refused("the journal has no titrant named {name}")
+    expect ok("list") == before
+  })
+}
+
+test "a name is saved as it was typed, and a refusal gives it that way" with scenarios {
+  with_titrant(() => {
+    name = " Ce\u{301}rium\u{200b} "
+    expect ok(add(name)) == "{name}, standardized against KHP at 204.2212 g/mol\n"
+    expect run_command(add("c\u{e9}rium")) == looks_like(name)
+    _ = ok("weigh '{name}' 250000 25000")
+  })
+}
+
 test "an argument that can't be read exits with 2" with scenarios {
   with_titrant(() => {
     for arguments in [
@@ -603,5 +628,13 @@ test "each titrant with a misleading name takes new entries under that exact nam
     _ = ok("assay {name} wine 1000 {at}")
     expect ok("results {name}").contains("wine    1000  {concentration}")
     _ = ok(Sample.add.arguments)
+  })
+}
+
+test "of names that already look alike, a refusal gives the exact one or else the first"
+    with scenarios {
+  with_misleading_journal(() => {
+    expect run_command(add("naoh")) == refused("there's already a titrant named naoh")
+    expect run_command(add("NAOH")) == looks_like("NaOH")
   })
 }
