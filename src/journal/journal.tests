@@ -34,6 +34,72 @@ test "a label is one line that isn't blank" {
   expect not records.is_label(each("", " ", "\u{a0}", "a\nb", "a\tb", "\u{1b}[2J", "a\u{202e}b"))
 }
 
+// What a reader takes for one letter, and the ways to type it.
+table Letter       | spellings: List<Text> {
+  e                | ["e", "E"]
+  e_acute          | ["\u{e9}", "\u{c9}", "e\u{301}", "E\u{301}"]
+  e_with_two_marks | ["\u{1ec7}", "\u{ca}\u{323}", "e\u{323}\u{302}", "E\u{302}\u{323}"]
+  a_ring           | ["\u{e5}", "\u{212b}", "A\u{30a}"]
+  sharp_s          | ["\u{df}", "\u{1e9e}", "SS"]
+  sigma            | ["\u{3c3}", "\u{3c2}", "\u{3a3}"]
+  two              | ["2"]
+  subscript_two    | ["\u{2082}"]
+  joined           | ["mn", "Mn"]
+  spaced           | ["m n", "M N"]
+}
+
+const spaces = " \u{a0}\u{2003}\u{3000}"
+const invisibles = "\u{ad}\u{34f}\u{180e}\u{200b}\u{200d}\u{2060}\u{3164}\u{fe0f}\u{feff}\u{e0001}"
+
+// One way to type a name. Each number chooses from a list, counting around it.
+data Typing {
+  spellings: [u8; 3],
+  leading: List<u8>,
+  trailing: List<u8>,
+  hidden: List<(u8, u8)>,  // Each has a position and an invisible character.
+}
+
+fn pick(choices: Str, choice: u8) -> Char {
+  choices.char_list()[Int(choice) % choices.char_count()]
+}
+
+fn Typing.of(self, letters: [Letter; 3]) -> Label {
+  var chars = @leading.map(choice => pick(spaces, choice))
+  for at, letter in letters {
+    chars += letter.spellings[Int(@spellings[at]) % letter.spellings.size].char_list()
+  }
+
+  chars += @trailing.map(choice => pick(spaces, choice))
+  for (at, choice) in @hidden {
+    chars.insert(Int(at) % (chars.size + 1), pick(invisibles, choice))
+  }
+
+  chars.map(char => "{char}").join("")
+}
+
+test "a name is refused just when a titrant's has the same letters, however each is typed" (
+  letters: [Letter; 3],
+  first: Typing,
+  second: Typing,
+  changed: u8,
+) {
+  var journal = Journal()
+  for name in ["before", first.of(letters), "after"] {
+    expect journal.apply(journal.add(name, phthalate))
+  }
+
+  for letter in Letter.all {
+    var others = letters
+    others[Int(changed) % 3] = letter
+    name = second.of(others)
+    if others == letters {
+      expect journal.add(name, phthalate) fails NameError(_)
+    } else {
+      expect journal.add(name, phthalate) == :added(name, phthalate)
+    }
+  }
+}
+
 // The rest of this file compares the journal with a plain model of the spec. The model leaves the
 // choice of outliers to grubbs.screen, since grubbs.tests checks that.
 type Name = acid | base
