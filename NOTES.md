@@ -13,8 +13,7 @@
   that's kept outside the log, and a second write for each entry.
 - **What if an entry was made while the clock was far ahead?** Its titrant takes no more entries until
   that time comes, so the lab has to add it again under another name. A command could override that.
-- **Should names that look alike be one titrant?** `NaOH`, `naoh` and `NaOH ` with a trailing space are
-  three. And an invisible character, such as a zero-width space, doesn't count as blank.
+- **Is invisible text blank?** An invisible character, such as a zero-width space, doesn't count as blank.
 - **What is an assay's result?** The spec names no analyte. An assay records a sample and a volume,
   and its result is the amount of titrant used, in micromoles.
 - **Are purity and blanks corrected for?** No. A titrant has one primary standard, with one
@@ -55,7 +54,12 @@
 - Concentrations have 8 decimal places, Grubbs's scores 6 and micromoles 3, and ties round to even.
   Later steps use the rounded values. An equivalent mass may have up to 6 places.
 - A replicate is refused if its concentration rounds to zero, or is above about 9 × 10¹⁰ mol/L.
-- Names, samples and reasons are one line, and not blank. A titrant's name is matched exactly.
+- Names, samples and reasons are one line, and not blank.
+- `add` refuses a name that differs from an existing one only in case, spaces at either end, invisible
+  characters or how an accented letter is encoded, and gives the existing name. Invisible means
+  what Unicode calls default ignorable. Case is Unicode's default, so ß is SS, but Turkish ı isn't I.
+  Any other difference makes a new name, such as a subscript, an inner space or a Cyrillic letter.
+- A titrant's name is saved as it was typed, and the other commands match it exactly.
 - A journal that doesn't exist reads as empty, and `add` makes it. Its files are private to the user
   who made them, so an auditor with another account needs to be given permission to read them.
 - A damaged journal is refused. But a copy that was cut short looks like an interrupted write, and

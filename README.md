@@ -55,6 +55,7 @@ that `--journal` names.
 ## What's proved
 **Requests**
 - A replicate with a mass or a volume of zero or less is refused before its concentration is worked out.
+- A titrant is added just when no existing name looks like its own. Which names look alike is only tested.
 - The journal accepts a weighing, void, assay or standardization just when its titrant is known, its
   time is in order and not in the future, and it has what NOTES.md says that kind of entry needs. The
   entry has the titrant, the time and the values that were asked for.
@@ -104,6 +105,7 @@ that `--journal` names.
   refused stops the command.
 - That damage or a lost file is noticed, whichever of the log's two files holds the records. NOTES.md
   has the cases that can't be told from a crash.
+- Which names look alike, on drawn mixes of case, accents, spaces and invisible characters.
 - That only `add` makes a journal, and that one which an earlier build wrote can still be used.
 - Reading the command line and the clock, choosing the folder and the titrant to report on, the
   layout of tables and times, and everything that's printed other than the results' cells.

@@ -174,6 +174,8 @@ fn main() -> u8 {
   output = run(folder, options.command) catch e {
     return match e {
       NameError(:taken(name)) => stop(:refused, "there's already a titrant named {name}")
+      NameError(:looks_like(name)) =>
+        stop(:refused, "that name looks too much like that of the titrant \"{name}\"")
       NameError(:unknown(name)) => stop(:refused, "the journal has no titrant named {name}")
       Refusal(refusal) => stop(:refused, reports.explain(refusal))
       io.Error(failure) => stop(:storage_failed, failure.unquoted())

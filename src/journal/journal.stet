@@ -1,12 +1,13 @@
 // Every titrant in the journal. Applying the saved records in order rebuilds it.
 pub module
 
+import unicode
 import ./records { Label, Record, Standard }
 import ./titrants { Request, Titrant }
 
 pub type Journal { pub readonly titrants: Map<Label, Titrant> = Map() }
 
-pub type NameError = taken(Text) | unknown(Text)
+pub type NameError = taken(Text) | looks_like(existing: Text) | unknown(Text)
 
 pub fn Journal.new() -> Journal { Journal {} }
 
@@ -19,11 +20,30 @@ pub fn Journal.titrant(self, name: Label) -> read Titrant fails NameError {
 
 // Returns the record that adds a titrant.
 pub fn Journal.add(self, name: Label, standard: Standard) -> Record fails NameError {
-  claim fails == @titrants.has(name)
+  claim fails == any existing, _ in @titrants { appearance(existing) == appearance(name) }
   claim if succeeds { result == :added(name, standard) and @accepts(result) }
 
   if @titrants.has(name) { fail NameError.taken(name) }
+
+  wanted = appearance(name)
+  for existing, _ in @titrants {
+    if appearance(existing) == wanted { fail NameError.looks_like(existing) }
+  }
+
   :added(name, standard)
+}
+
+// Returns a key that leaves out case, spaces at either end, invisible characters and how accents
+// are encoded. Only `add` compares these, since an older journal may have several names with one
+// key.
+fn appearance(name: Str) -> Text {
+  // These go first, since one could hide a space at the end, or part a letter from its accent.
+  var visible = ""
+  for char in name.chars {
+    if not unicode.is_default_ignorable(char) { visible.push_char(char) }
+  }
+
+  unicode.name_key(visible)
 }
 
 // Returns the record that logs a request against a titrant.
