@@ -369,6 +369,34 @@ table Sample  | arguments: Str {
 
 const views: List<Text> = ["list", "results NaOH"]
 
+// Each place where a command takes new text.
+const text_commands: List<Text> = [
+  "add 'TEXT' --standard KHP --equivalent-mass 1",
+  "add HCl --standard 'TEXT' --equivalent-mass 1",
+  "assay NaOH 'TEXT' 1000",
+  "void NaOH 6 'TEXT'",
+]
+
+test "new text with nothing to see is refused as blank text is" with scenarios {
+  command = each(text_commands)
+  with_history(() => {
+    before = ok("list") + ok("audit NaOH")
+    for text in [" ", "\u{200b}", " \u{feff} \u{a0}\u{ad}", "\u{3164}\u{fe0f}\u{e0001}"] {
+      failed = run_command(command.replace("TEXT", text))
+      expect failed.exit_code == 2 and failed.stdout == ""
+      expect failed.stderr.contains("has to be one line of text that isn't blank")
+    }
+
+    expect ok("list") + ok("audit NaOH") == before
+  })
+}
+
+test "text with something to see keeps its invisible characters" with scenarios {
+  command = each(text_commands)
+  text = "\u{200b} x\u{200d}"
+  with_history(() => { expect ok(command.replace("TEXT", text)).contains(text) })
+}
+
 test "a crash or a failing disk leaves an entry whole or absent" with scenarios {
   command = each(Sample.add, :weigh, :void, :assay, :standardize)
   with_history(() => check_all_or_nothing(command.arguments, reads: views))
