@@ -8,6 +8,7 @@ import io
 import journal { Journal, NameError }
 import storage
 import system
+import unicode
 import journal/records { Label, Record, Standard }
 import journal/titrants { Refusal, Request }
 import server/wal
@@ -84,6 +85,23 @@ spec fn asks_for(command: Command, name: Label, request: Request, at: Moment, no
   }
 }
 
+// Whether an auditor can see each text that the record brings into the journal. An entry's titrant
+// is already there.
+spec fn is_legible(record: Record) -> Bool {
+  match record {
+    :added(name, standard) => can_be_seen(name) and can_be_seen(standard.name)
+    :logged(_, entry) => match entry.event {
+      :assayed(assay) => can_be_seen(assay.sample)
+      :voided(_, reason) => can_be_seen(reason)
+      :weighed(_) | :standardized(_) => true
+    }
+  }
+}
+
+spec fn can_be_seen(text: Str) -> Bool {
+  not text.chars.all(char => char.is_space() or unicode.is_default_ignorable(char))
+}
+
 // Returns what to print.
 fn run(folder: Path, command: Command) -> Text {
   // A command saves a record, unless it only reads.
@@ -106,6 +124,10 @@ fn run(folder: Path, command: Command) -> Text {
   }
 
   claim before Journal.log(_, name, request, at, now) { asks_for(command, name, request, at, now) }
+
+  claim before wal.BlockingLog.append(_, appended) {
+    bytes.try_decode<Record>(appended) is some(record) and is_legible(record)
+  }
 
   // No command saves a standardization whose replicates disagree, or that's far from any of them.
   claim before wal.BlockingLog.append(_, appended) {
