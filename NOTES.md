@@ -13,7 +13,6 @@
   that's kept outside the log, and a second write for each entry.
 - **What if an entry was made while the clock was far ahead?** Its titrant takes no more entries until
   that time comes, so the lab has to add it again under another name. A command could override that.
-- **Is invisible text blank?** An invisible character, such as a zero-width space, doesn't count as blank.
 - **What is an assay's result?** The spec names no analyte. An assay records a sample and a volume,
   and its result is the amount of titrant used, in micromoles.
 - **Are purity and blanks corrected for?** No. A titrant has one primary standard, with one
@@ -54,7 +53,8 @@
 - Concentrations have 8 decimal places, Grubbs's scores 6 and micromoles 3, and ties round to even.
   Later steps use the rounded values. An equivalent mass may have up to 6 places.
 - A replicate is refused if its concentration rounds to zero, or is above about 9 × 10¹⁰ mol/L.
-- Names, samples and reasons are one line, and not blank.
+- Names, samples and reasons are one line, and not blank. A new one that has only spaces and invisible
+  characters is blank too, and exits with 2.
 - `add` refuses a name that differs from an existing one only in case, spaces at either end, invisible
   characters or how an accented letter is encoded, and gives the existing name. Invisible means
   what Unicode calls default ignorable. Case is Unicode's default, so ß is SS, but Turkish ı isn't I.

@@ -84,6 +84,8 @@ that `--journal` names.
 **Saving**
 - A record adds one titrant, or one entry at the end of its own titrant's history. It changes no
   earlier entry and no other titrant.
+- Each new name, standard, sample and reason that's saved has a character that's neither a space nor
+  one that Unicode calls default ignorable.
 - The bytes that a command appends read back as the record that was decided for it. Replaying a
   record applies it as it was saved, or refuses it.
 - A command takes the folder's exclusive lock before it opens the log for writing, and opens the log

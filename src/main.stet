@@ -9,7 +9,7 @@ import journal { Journal, NameError }
 import storage
 import system
 import unicode
-import journal/records { Label, Record, Standard }
+import journal/records { Label, NewLabel, Record, Standard }
 import journal/titrants { Refusal, Request }
 import server/wal
 import statistics/grubbs
@@ -38,17 +38,17 @@ data Options {
 }
 
 type Command =
-  | add(titrant: Label, Add)  // start a titrant's history
+  | add(titrant: NewLabel, Add)  // start a titrant's history
   | weigh(titrant: Label, micrograms: Int, microlitres: Int, When)  // record a replicate
-  | void(titrant: Label, entry: Int, reason: Label, When)  // set a mistaken replicate aside
+  | void(titrant: Label, entry: Int, reason: NewLabel, When)  // set a mistaken replicate aside
   | standardize(titrant: Label, When)  // record the mean, and correct assays
-  | assay(titrant: Label, sample: Label, microlitres: Int, When)  // log an assay
+  | assay(titrant: Label, sample: NewLabel, microlitres: Int, When)  // log an assay
   | list  // print each titrant's concentration
   | results(titrant: Label)  // print original and corrected assays
   | audit(titrant: Label)  // print every entry
 
 data Add {
-  standard: Label,                  // the primary standard's name
+  standard: NewLabel,               // the primary standard's name
   equivalent_mass: EquivalentMass,  // the grams of it that react with a mole of titrant
 }
 

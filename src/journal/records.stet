@@ -14,6 +14,14 @@ pub fn is_label(text: Str) -> Bool {
   not unicode.trim(text).is_empty() and text.chars.all(each => not each.is_unsafe_to_print())
 }
 
+// A label that's being entered. Saved ones stay Labels, since an older journal may hold text that's
+// all invisible, and that may be a titrant's name.
+pub type NewLabel = Label where is_visible(it), "has to be one line of text that isn't blank"
+
+pub fn is_visible(text: Str) -> Bool {
+  text.chars.any(each => not each.is_space() and not unicode.is_default_ignorable(each))
+}
+
 // A primary standard, such as potassium hydrogen phthalate.
 pub data Standard { name: Label, equivalent_mass: EquivalentMass }
 
