@@ -1,23 +1,7 @@
 # Notes
 
 ## Open questions about the spec
-- **How strict is Grubbs's test?** The spec gives no level. It's two-sided at 5%, and is repeated
-  on the rest after each drop.
-- **Should a mistaken standardization or assay be withdrawable?** Neither is. The assays that a bad
-  standardization corrected keep those corrections, even after a good one follows.
-- **Which time does a standardization stand for?** That of its own entry, and not of its replicates,
-  however old they are. If it's entered days late, the drift is spread over too long a span, and
-  `--at` can't put it before an assay that was logged meanwhile. The replicates' time could be used.
-- **Should a lost end of the journal be noticed?** A copy that was cut short can read as complete, with
-  no warning, and the lost entries' numbers are then used again. Noticing it would take a count
-  that's kept outside the log, and a second write for each entry.
-- **What if an entry was made while the clock was far ahead?** Its titrant takes no more entries until
-  that time comes, so the lab has to add it again under another name. A command could override that.
-- **What is an assay's result?** The spec names no analyte. An assay records a sample and a volume,
-  and its result is the amount of titrant used, in micromoles.
-- **Are purity and blanks corrected for?** No. A titrant has one primary standard, with one
-  equivalent mass, and a purity can be folded into that.
-- **What do "after" and "before" mean when times are equal?** The order of the journal decides.
+There are none.
 
 ## Rules that must always hold
 1. A replicate whose mass or volume is zero or negative is rejected before any arithmetic.
@@ -38,23 +22,30 @@
 ## Other rules that a user would notice
 - A titrant's entries are numbered from 1, and their times never go backward. So an assay can't be
   slipped in before a later entry, and if the clock is set back, entries wait until it catches up.
+- Of entries with equal times, the journal's order decides which is before and which is after.
+- An entry that was made while the clock was ahead holds up its titrant until that time comes.
 - `--at` can't be in the future. The audit shows when such an entry was really made.
-- A standardization's time is that of its own entry, and has to be later than the previous one's.
+- A standardization's time is that of its own entry, however old its replicates are, and has to be
+  later than the previous one's.
 - A standardization uses every replicate since the previous one that isn't voided, and needs three.
+- Grubbs's test is two-sided at 5%, and is repeated on the rest after each drop.
 - The 2% limit is on the rounded concentrations and the rounded mean, and exactly 2% is accepted.
   Dropped and voided replicates don't count. The refusal lists each replicate that was kept.
 - Within that limit, an outlier among the last three stays in the mean, and the standardization is
   recorded with a warning, which `results` doesn't repeat.
 - Only a replicate that's still waiting can be voided, and it stays in the audit with the reason.
-  Assays and standardizations can't be withdrawn.
+- For now, assays and standardizations can't be withdrawn. The assays that a mistaken standardization
+  corrected keep those corrections, even after a good one follows.
 - Of two replicates that are equally far from the mean, the earlier is tested first.
 - An assay needs a standardization before it, and a volume above zero.
+- For now, an assay's result is the micromoles of titrant used, and there's no correction for purity
+  or a blank. A purity can be folded into the standard's equivalent mass.
 - Assays are corrected however small the drift is. Those since the latest standardization show `-`.
 - Concentrations have 8 decimal places, Grubbs's scores 6 and micromoles 3, and ties round to even.
   Later steps use the rounded values. An equivalent mass may have up to 6 places.
 - A replicate is refused if its concentration rounds to zero, or is above about 9 × 10¹⁰ mol/L.
 - Names, samples and reasons are one line, and not blank. A new one that has only spaces and invisible
-  characters is blank too, and exits with 2.
+  characters is blank too, and exits with 2. Other empty-looking ones, such as Braille's blank, pass.
 - `add` refuses a name that differs from an existing one only in case, spaces at either end, invisible
   characters or how an accented letter is encoded, and gives the existing name. Invisible means
   what Unicode calls default ignorable. Case is Unicode's default, so ß is SS, but Turkish ı isn't I.
@@ -63,7 +54,8 @@
 - A journal that doesn't exist reads as empty, and `add` makes it. Its files are private to the user
   who made them, so an auditor with another account needs to be given permission to read them.
 - A damaged journal is refused. But a copy that was cut short looks like an interrupted write, and
-  reads as the entries before the cut, so check that a backup is complete.
+  may read as complete, with no warning. The lost entries' numbers are then used again, so check that
+  a backup is complete.
 - Damage to the last entry written before a power loss can look like an interrupted write too. That
   entry isn't shown, and the next command that writes moves its bytes to records.torn and says so.
   That replaces what records.torn held before.

@@ -41,6 +41,9 @@ A standardization is refused if the highest and the lowest replicate that Grubbs
 by more than 2% of the mean. Every replicate stays waiting, so void a mistaken one or weigh another. A
 smaller slip can pass, so still check each replicate as you enter it.
 
+Record a standardization right after its last replicate. It has the time of its own entry, so one
+that's entered days late spreads the drift over too long a span.
+
 Without `--at`, an entry has the current time. The journal is kept in ./journal, or in the folder
 that `--journal` names.
 
