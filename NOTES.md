@@ -46,6 +46,7 @@ There are none.
 - A replicate is refused if its concentration rounds to zero, or is above about 9 × 10¹⁰ mol/L.
 - Names, samples and reasons are one line, and not blank. A new one that has only spaces and invisible
   characters is blank too, and exits with 2. Other empty-looking ones, such as Braille's blank, pass.
+- Text with a control character or a direction mark exits with 2, even if it looks like a titrant's name.
 - `add` refuses a name that differs from an existing one only in case, spaces at either end, invisible
   characters or how an accented letter is encoded, and gives the existing name. Invisible means
   what Unicode calls default ignorable. Case is Unicode's default, so ß is SS, but Turkish ı isn't I.
