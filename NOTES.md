@@ -7,13 +7,14 @@ There are none.
 1. A replicate whose mass or volume is zero or negative is rejected before any arithmetic.
 2. Grubbs's test drops at most one replicate per pass, and never leaves fewer than three.
 3. A standardization records the mean of the replicates that the test kept.
-4. A new standardization corrects every assay of its titrant that was logged since the previous
-   one, and no other.
-5. A corrected concentration is interpolated by time, and never lies outside the two
-   standardizations around it.
-6. No original value is ever erased or changed.
-7. Every recorded entry survives a crash, and a standardization is never recorded without its
-   corrections.
+4. A new standardization corrects every standing assay of its titrant that was logged since the
+   previous standing one, and no other. An entry stands until it's withdrawn.
+5. No corrected result rests on a withdrawn standardization. A standing assay's corrected concentration
+   is interpolated by time between the nearest standing standardizations on either side of it, and
+   never lies outside them. It has none if either is missing.
+6. No original value is ever erased or changed, and nor is any entry or correction in the audit.
+7. Every recorded entry survives a crash, and neither a standardization nor a withdrawal is ever
+   recorded without its corrections.
 8. No new standardization is recorded from kept replicates that are more than 2% apart.
 9. A refused command records nothing.
 10. Every journal that could be read before still reads the same. So a new refusal is for new entries
@@ -26,21 +27,32 @@ There are none.
 - An entry that was made while the clock was ahead holds up its titrant until that time comes.
 - `--at` can't be in the future. The audit shows when such an entry was really made.
 - A standardization's time is that of its own entry, however old its replicates are, and has to be
-  later than the previous one's.
+  later than the previous standing one's.
 - A standardization uses every replicate since the previous one that isn't voided, and needs three.
+  Withdrawing it doesn't free them, and leaves those that are waiting as they are.
 - Grubbs's test is two-sided at 5%, and is repeated on the rest after each drop.
 - The 2% limit is on the rounded concentrations and the rounded mean, and exactly 2% is accepted.
   Dropped and voided replicates don't count. The refusal lists each replicate that was kept.
 - Within that limit, an outlier among the last three stays in the mean, and the standardization is
   recorded with a warning, which `results` doesn't repeat.
 - Only a replicate that's still waiting can be voided, and it stays in the audit with the reason.
-- For now, assays and standardizations can't be withdrawn. The assays that a mistaken standardization
-  corrected keep those corrections, even after a good one follows.
+- Any standing assay or standardization can be withdrawn, however old. Any other number exits with 1.
+  A withdrawal is a numbered entry, with a reason and a time as a void has, and is final.
+- A withdrawn assay is never corrected again. `results` keeps its row, and shows `withdrawn`.
+- Withdrawing a standardization affects each standing assay between the nearest standing ones on either
+  side, or to the start or end of the history. With one on both sides they're corrected afresh, and
+  otherwise they lose any correction. Each gets a line, even if nothing changes for it.
+- An uncorrected standing assay is `suspect` if the standardization that it used is now withdrawn,
+  even if a standing one has the same value. With no standing one before it, it's suspect for good.
+- `results` shows only the correction in force. `audit` shows each entry as it was printed.
+- New assays and `list` use the latest standing standardization. If none stands, the titrant is as if
+  never standardized.
 - Of two replicates that are equally far from the mean, the earlier is tested first.
-- An assay needs a standardization before it, and a volume above zero.
+- An assay needs a standing standardization before it, and a volume above zero.
 - For now, an assay's result is the micromoles of titrant used, and there's no correction for purity
   or a blank. A purity can be folded into the standard's equivalent mass.
-- Assays are corrected however small the drift is. Those since the latest standardization show `-`.
+- Assays are corrected however small the drift is. Those since the latest standing standardization
+  show `-`, unless they're suspect or withdrawn.
 - Concentrations have 8 decimal places, Grubbs's scores 6 and micromoles 3, and ties round to even.
   Later steps use the rounded values. An equivalent mass may have up to 6 places.
 - A replicate is refused if its concentration rounds to zero, or is above about 9 × 10¹⁰ mol/L.
