@@ -43,6 +43,7 @@ type Command =
   | void(titrant: Label, entry: Int, reason: NewLabel, When)  // set a mistaken replicate aside
   | standardize(titrant: Label, When)  // record the mean, and correct assays
   | assay(titrant: Label, sample: NewLabel, microlitres: Int, When)  // log an assay
+  | withdraw(titrant: Label, entry: Int, reason: NewLabel, When)  // withdraw a bad assay
   | list  // print each titrant's concentration
   | results(titrant: Label)  // print original and corrected assays
   | audit(titrant: Label)  // print every entry
@@ -77,6 +78,8 @@ spec fn asks_for(command: Command, name: Label, request: Request, at: Moment, no
       name == titrant and request == :weigh(mass, volume) and at == (when.at else now)
     :void(titrant, number, reason, when) =>
       name == titrant and request == :void(number, reason) and at == (when.at else now)
+    :withdraw(titrant, number, reason, when) =>
+      name == titrant and request == :withdraw(number, reason) and at == (when.at else now)
     :standardize(titrant, when) =>
       name == titrant and request == :standardize and at == (when.at else now)
     :assay(titrant, sample, volume, when) =>
@@ -93,6 +96,7 @@ spec fn is_legible(record: Record) -> Bool {
     :logged(_, entry) => match entry.event {
       :assayed(assay) => can_be_seen(assay.sample)
       :voided(_, reason) => can_be_seen(reason)
+      :withdrew(withdrawal) => can_be_seen(withdrawal.reason)
       :weighed(_) | :standardized(_) => true
     }
   }
@@ -152,6 +156,7 @@ fn run(folder: Path, command: Command) -> Text {
     :void(name, number, reason, when) => log(folder, name, :void(number, reason), when)
     :standardize(name, when) => log(folder, name, :standardize, when)
     :assay(name, sample, volume, when) => log(folder, name, :assay(sample, volume), when)
+    :withdraw(name, number, reason, when) => log(folder, name, :withdraw(number, reason), when)
     :list => reports.list(storage.load(folder))
     :results(name) => reports.results(storage.load(folder).titrant(name))
     :audit(name) => reports.audit(name, storage.load(folder).titrant(name))

@@ -347,6 +347,53 @@ test "a voided replicate stays in the audit" with scenarios {
   })
 }
 
+test "a withdrawn assay keeps its row, and is never corrected again" with scenarios {
+  with_titrant(() => {
+    _ = ok(weigh_all([250_000, 250_000, 250_000], "2027-01-01T09:00:00Z"))
+    _ = ok("assay NaOH a 20000 --at 2027-01-02T09:00:00Z")
+    _ = ok(weigh_all([240_000, 240_000, 240_000], "2027-01-03T09:00:00Z"))
+    for sample in ["b", "c"] { _ = ok("assay NaOH {sample} 1000 --at 2027-01-04T09:00:00Z") }
+
+    before = ok("audit NaOH")
+    withdrawal = ok("withdraw NaOH 5 'wrong sample' --at 2027-01-04T10:00:00Z")
+    expect withdrawal == "#12 2027-01-04T10:00:00Z withdrew #5: wrong sample\n"
+    expect ok("audit NaOH").starts_with(before + withdrawal)
+
+    _ = ok("withdraw NaOH 10 typo --at 2027-01-04T10:00:00Z")
+    standardization = ok(weigh_all([250_000, 250_000, 250_000], "2027-01-05T09:00:00Z"))
+    expect standardization.count("corrected") == 1 and standardization.contains("corrected #11")
+    expect ok("results NaOH") == """
+      entry  time                  sample     µL       mol/L      µmol  corrected mol/L  corrected µmol
+      #5     2027-01-02T09:00:00Z  a       20000  0.10000000  2000.000        withdrawn       withdrawn
+      #10    2027-01-04T09:00:00Z  b        1000  0.09600000    96.000        withdrawn       withdrawn
+      #11    2027-01-04T09:00:00Z  c        1000  0.09600000    96.000       0.09800000          98.000
+
+      """
+  })
+}
+
+test "only an entry that stands can be withdrawn, and only at a time that's in order"
+    with scenarios {
+  with_history(() => {
+    _ = ok("void NaOH 6 typo --at 2027-01-06T09:00:00Z")
+    expect run_command("withdraw NaOH 5 typo --at 2027-01-08T00:00:00Z")
+      == refused("that time is in the future")
+    expect run_command("withdraw NaOH 5 typo --at 2027-01-05T09:00:00Z")
+      == refused("that's earlier than the titrant's latest entry, at 2027-01-06T09:00:00Z")
+    expect to_the_second(ok("withdraw NaOH 5 typo"))
+      == "#11 2027-01-07T12:00:00Z withdrew #5: typo\n"
+
+    // These are replicates, a withdrawn assay, a void, a withdrawal and numbers of no entry.
+    before = ok("audit NaOH")
+    for number in [1, 6, 7, 5, 10, 11, 12, 0, -1, Int.min_value(), Int.max_value()] {
+      expect run_command("withdraw NaOH {number} again")
+        == refused("#{number} isn't an assay that still stands")
+    }
+
+    expect ok("audit NaOH") == before
+  })
+}
+
 // Leaves NaOH with an assay to correct and four replicates waiting.
 fn with_history(scene: fn()) {
   with_titrant(() => {
@@ -375,6 +422,7 @@ const text_commands: List<Text> = [
   "add HCl --standard 'TEXT' --equivalent-mass 1",
   "assay NaOH 'TEXT' 1000",
   "void NaOH 6 'TEXT'",
+  "withdraw NaOH 5 'TEXT'",
 ]
 
 test "new text with nothing to see is refused as blank text is" with scenarios {

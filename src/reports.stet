@@ -43,6 +43,7 @@ pub fn results(titrant: Titrant) -> Text {
   }
 
   corrected = titrant.corrected_concentrations()
+  withdrawn = titrant.withdrawn()
   var rows: List<List<Text>> = [result_headings]
   for position, entry in titrant.entries {
     invariant rows.size == 1 + assay_positions(titrant, position).size
@@ -54,7 +55,12 @@ pub fn results(titrant: Titrant) -> Text {
     :assayed(assay) = entry.event else continue
     var row: List<Text> = ["#{position + 1}", timestamp(entry.at), assay.sample, "{assay.volume}"]
     row += result_cells(assay.volume, assay.concentration)
-    row += result_cells(assay.volume, corrected.get(position + 1))
+    row += if withdrawn.has(position + 1) {
+      ["withdrawn", "withdrawn"]
+    } else {
+      result_cells(assay.volume, corrected.get(position + 1))
+    }
+
     rows.push(row)
   }
 
@@ -75,7 +81,11 @@ spec fn shows_assay(row: [Text], titrant: Titrant, position: Int) -> Bool {
     and row[2] == assay.sample
     and row[3] == "{assay.volume}"
     and shows_result(row[4], row[5], assay.volume, assay.concentration)
-    and shows_result(row[6], row[7], assay.volume, corrected)
+    and if titrant.is_standing_assay(position) {
+      shows_result(row[6], row[7], assay.volume, corrected)
+    } else {
+      row[6] == "withdrawn" and row[7] == "withdrawn"
+    }
 }
 
 spec fn shows_result(
@@ -111,6 +121,7 @@ pub fn describe(titrant: Titrant, number: Int) -> Text {
     :weighed(weighing) =>
       "replicate: {weighing.mass} µg, {weighing.volume} µL, {weighing.concentration} mol/L\n"
     :voided(replicate, reason) => "voided #{replicate}: {reason}\n"
+    :withdrew(withdrawal) => "withdrew #{withdrawal.entry}: {withdrawal.reason}\n"
     :standardized(standardization) => describe_standardization(titrant, standardization)
     :assayed(assay) =>
       "assay of {assay.sample}: {assay.volume} µL, {result(assay.volume, assay.concentration)}\n"
@@ -167,6 +178,7 @@ pub fn explain(refusal: Refusal) -> Text {
     :concentration_out_of_range =>
       "that mass and volume give a concentration too small or too large to record"
     :not_waiting(number) => "#{number} isn't a replicate that's waiting to be used"
+    :not_standing(number) => "#{number} isn't an assay that still stands"
     :too_few_replicates(count) => "a standardization needs {grubbs.min_replicates} replicates, and the titrant has {count} waiting"
     :same_time_as_previous => "a standardization has to be later than the previous one"
     :replicates_disagree(kept) => {

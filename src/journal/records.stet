@@ -40,11 +40,15 @@ pub data Standardization {
   corrections: List<Correction>,
 }
 
+// `entry` is the number of the entry that no longer stands.
+pub data Withdrawal { entry: Int, reason: Label }
+
 pub type Event =
   | weighed(Weighing)
   | standardized(Standardization)
   | assayed(Assay)
   | voided(replicate: Int, reason: Label)
+  | withdrew(Withdrawal)
 
 // `at` is when the work was done. `entered` is when it was recorded, which may be later.
 pub data Entry { at: Moment, entered: Moment, event: Event }

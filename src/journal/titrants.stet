@@ -2,13 +2,15 @@
 // only state, and everything else is worked out from it. Entries are numbered from 1.
 pub module
 
-part corrected
+part corrected, withdrawals
 
 import big { is_rounded_quotient }
 import statistics/drift { Point }
 import statistics/grubbs { Replicate }
 import statistics/titration { Concentration, Micrograms, Microlitres }
-import ./records { Assay, Correction, Entry, Event, Label, Standard, Standardization, Weighing }
+import ./records {
+  Assay, Correction, Entry, Event, Label, Standard, Standardization, Weighing, Withdrawal,
+}
 
 pub type Titrant { pub readonly standard: Standard, pub readonly entries: List<Entry> = [] }
   claim every later in 0..@entries.size {
@@ -21,12 +23,14 @@ pub type Request =
   | standardize
   | assay(sample: Label, volume: Int)
   | void(replicate: Int, reason: Label)
+  | withdraw(entry: Int, reason: Label)
 
 pub type Refusal =
   | mass_not_positive
   | volume_not_positive
   | concentration_out_of_range
   | not_waiting(replicate: Int)
+  | not_standing(entry: Int)
   | too_few_replicates(Int)
   | same_time_as_previous
   | replicates_disagree(kept: List<Replicate>)
@@ -142,7 +146,7 @@ pub fn Titrant.waiting_replicates(self) -> List<Replicate> {
       :weighed(weighing) =>
         waiting.push(Replicate { number: position + 1, concentration: weighing.concentration })
       :voided(number, _) => waiting.retain(replicate => replicate.number != number)
-      :standardized(_) | :assayed(_) => {}
+      :standardized(_) | :assayed(_) | :withdrew(_) => {}
     }
   }
 
@@ -156,6 +160,7 @@ pub spec fn Titrant.allows(self, request: Request, at: Moment, now: Moment) -> B
     :weigh(mass, volume) =>
       mass > 0 and volume > 0 and titration.is_in_range(mass, volume, @standard.equivalent_mass)
     :void(number, _) => @is_waiting(number)
+    :withdraw(number, _) => @is_standing_assay(number - 1)
     :assay(_, volume) => volume > 0 and @current() is not none
     :standardize => @waiting_replicates().size >= 3
       and (if @current() is some(previous) { previous.at < at })
@@ -190,6 +195,12 @@ pub fn Titrant.decide(self, request: Request, at: Moment, now: Moment) -> Entry 
   }
 
   claim if succeeds and request is :void(number, reason) { result.event == :voided(number, reason) }
+
+  claim if succeeds and request is :withdraw(number, reason) {
+    result.event is :withdrew(withdrawal)
+      and withdrawal.entry == number
+      and withdrawal.reason == reason
+  }
 
   // An assay has the latest standardization's concentration.
   claim if succeeds and request is :assay(sample, volume) {
@@ -244,6 +255,7 @@ pub fn Titrant.decide(self, request: Request, at: Moment, now: Moment) -> Entry 
       if not is_waiting { fail Refusal.not_waiting(number) }
       :voided(number, reason)
     }
+    :withdraw(number, reason) => :withdrew(@withdraw(number, reason))
     :standardize => :standardized(@standardize(at))
     :assay(sample, volume) => :assayed(@assay(sample, volume))
   }
@@ -283,7 +295,8 @@ fn Titrant.standardize(self, at: Moment) -> Standardization {
   Standardization { concentration, screening, corrections }
 }
 
-// Whether each assay between the two standardizations is corrected once, and nothing else is.
+// Whether each standing assay between the two standardizations is corrected once, and nothing else
+// is.
 spec fn Titrant.corrects_recent_assays(
   self,
   corrections: [Correction],
@@ -292,7 +305,7 @@ spec fn Titrant.corrects_recent_assays(
 ) -> Bool {
   only_those = every correction in corrections {
     @is_recent(correction.assay - 1)
-      and @entries[correction.assay - 1].event is :assayed(_)
+      and @is_standing_assay(correction.assay - 1)
       and previous.at <= @entries[correction.assay - 1].at <= new.at
       and drift.is_interpolated(
         correction.concentration,
@@ -302,8 +315,8 @@ spec fn Titrant.corrects_recent_assays(
       )
   }
 
-  all_of_them = every position, entry in @entries {
-    if @is_recent(position) and entry.event is :assayed(_) {
+  all_of_them = every position in 0..@entries.size {
+    if @is_recent(position) and @is_standing_assay(position) {
       corrections.count(correction => correction.assay == position + 1) == 1
     }
   }
@@ -315,10 +328,11 @@ fn Titrant.corrections(self, previous: Point, new: Point) -> List<Correction> {
   require @current() == previous, previous.at < new.at, @can_log_at(new.at)
   claim @corrects_recent_assays(result, previous, new)
 
+  withdrawn = @withdrawn()
   var corrections = List<Correction>()
   for position in @first_recent()..@entries.size {
     entry = @entries[position]
-    if entry.event is not :assayed(_) { continue }
+    if entry.event is not :assayed(_) or withdrawn.has(position + 1) { continue }
     concentration = drift.interpolate(previous, new, entry.at)
     corrections.push(Correction { assay: position + 1, concentration })
   }
