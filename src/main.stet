@@ -43,7 +43,7 @@ type Command =
   | void(titrant: Label, entry: Int, reason: NewLabel, When)  // set a mistaken replicate aside
   | standardize(titrant: Label, When)  // record the mean, and correct assays
   | assay(titrant: Label, sample: NewLabel, microlitres: Int, When)  // log an assay
-  | withdraw(titrant: Label, entry: Int, reason: NewLabel, When)  // withdraw a bad assay
+  | withdraw(titrant: Label, entry: Int, reason: NewLabel, When)  // retract a bad result
   | list  // print each titrant's concentration
   | results(titrant: Label)  // print original and corrected assays
   | audit(titrant: Label)  // print every entry

@@ -372,6 +372,75 @@ test "a withdrawn assay keeps its row, and is never corrected again" with scenar
   })
 }
 
+// The ticket's history: #4, #9 and #14 are standardizations, and #5 and #10 are assays.
+fn with_damp_standard(scene: fn()) {
+  with_titrant(() => {
+    _ = ok(weigh_all([250_000, 250_000, 250_000], "2026-12-01T10:00:00Z"))
+    _ = ok("assay NaOH a 20000 --at 2026-12-02T10:00:00Z")
+    _ = ok(weigh_all([260_000, 260_000, 260_000], "2026-12-03T10:00:00Z"))
+    _ = ok("assay NaOH b 20000 --at 2026-12-04T10:00:00Z")
+    _ = ok(weigh_all([247_500, 247_500, 247_500], "2026-12-05T10:00:00Z"))
+    scene()
+  })
+}
+
+test "withdrawing a standardization corrects afresh between its neighbors" with scenarios {
+  with_damp_standard(() => {
+    expect ok("withdraw NaOH 9 'damp KHP' --at 2026-12-06T10:00:00Z") == """
+      #15 2026-12-06T10:00:00Z withdrew #9: damp KHP
+        corrected #5 from 0.10000000 mol/L, 2000.000 µmol to 0.09975000 mol/L, 1995.000 µmol
+        corrected #10 from 0.10400000 mol/L, 2080.000 µmol to 0.09925000 mol/L, 1985.000 µmol
+
+      """
+    expect ok("results NaOH") == """
+      entry  time                  sample     µL       mol/L      µmol  corrected mol/L  corrected µmol
+      #5     2026-12-02T10:00:00Z  a       20000  0.10000000  2000.000       0.09975000        1995.000
+      #10    2026-12-04T10:00:00Z  b       20000  0.10400000  2080.000       0.09925000        1985.000
+
+      """
+    expect run_command("withdraw NaOH 9 again")
+      == refused("#9 isn't an assay or a standardization that still stands")
+  })
+}
+
+test "once the latest is withdrawn, the one before it is used, and no replicate is freed"
+    with scenarios {
+  with_damp_standard(() => {
+    at = "--at 2026-12-05T10:00:00Z"
+    _ = ok("weigh NaOH 250000 25000 {at}")
+    expect ok("withdraw NaOH 14 'wrong bottle' {at}")
+      == "#16 2026-12-05T10:00:00Z withdrew #14: wrong bottle\n  uncorrected #10\n"
+    expect ok("list").ends_with("NaOH     0.10400000  2026-12-03T10:00:00Z  1\n")
+    expect ok("assay NaOH c 1000 {at}").contains("0.10400000 mol/L")
+    expect run_command("void NaOH 13 typo {at}")
+      == refused("#13 isn't a replicate that's waiting to be used")
+
+    // The next one may have the withdrawn one's time.
+    expect ok(weigh_all([250_000, 250_000], "2026-12-05T10:00:00Z")) == """
+      #20 2026-12-05T10:00:00Z standardized: 0.10000000 mol/L, the mean of #15 #18 #19
+        Grubbs's test of 3: G = 0.000000 for #15, critical 1.154305, no outlier
+        corrected #10 from 0.10400000 mol/L, 2080.000 µmol to 0.10200000 mol/L, 2040.000 µmol
+        corrected #17 from 0.10400000 mol/L, 104.000 µmol to 0.10000000 mol/L, 100.000 µmol
+
+      """
+  })
+}
+
+test "with none standing, a titrant is as if never standardized" with scenarios {
+  with_damp_standard(() => {
+    for number in [9, 4, 14] {
+      _ = ok("withdraw NaOH {number} damp --at 2026-12-06T10:00:00Z")
+    }
+
+    expect ok("list").ends_with("NaOH     -      never         0\n")
+    expect run_command("assay NaOH c 1000") == refused("the titrant hasn't been standardized yet")
+    for day in [7, 8] {
+      expect not ok(weigh_all([250_000, 250_000, 250_000], "2026-12-0{day}T10:00:00Z"))
+        .contains("corrected")
+    }
+  })
+}
+
 test "only an entry that stands can be withdrawn, and only at a time that's in order"
     with scenarios {
   with_history(() => {
@@ -387,7 +456,7 @@ test "only an entry that stands can be withdrawn, and only at a time that's in o
     before = ok("audit NaOH")
     for number in [1, 6, 7, 5, 10, 11, 12, 0, -1, Int.min_value(), Int.max_value()] {
       expect run_command("withdraw NaOH {number} again")
-        == refused("#{number} isn't an assay that still stands")
+        == refused("#{number} isn't an assay or a standardization that still stands")
     }
 
     expect ok("audit NaOH") == before

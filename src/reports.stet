@@ -2,7 +2,7 @@
 import journal { Journal }
 import time
 import unicode
-import journal/records { Correction, Standard, Standardization }
+import journal/records { Correction, Standard, Standardization, Withdrawal }
 import journal/titrants { Refusal, Titrant }
 import statistics/grubbs { Pass }
 import statistics/titration { Concentration, Microlitres }
@@ -121,7 +121,7 @@ pub fn describe(titrant: Titrant, number: Int) -> Text {
     :weighed(weighing) =>
       "replicate: {weighing.mass} µg, {weighing.volume} µL, {weighing.concentration} mol/L\n"
     :voided(replicate, reason) => "voided #{replicate}: {reason}\n"
-    :withdrew(withdrawal) => "withdrew #{withdrawal.entry}: {withdrawal.reason}\n"
+    :withdrew(withdrawal) => describe_withdrawal(titrant, withdrawal)
     :standardized(standardization) => describe_standardization(titrant, standardization)
     :assayed(assay) =>
       "assay of {assay.sample}: {assay.volume} µL, {result(assay.volume, assay.concentration)}\n"
@@ -138,6 +138,13 @@ fn describe_standardization(titrant: Titrant, standardization: Standardization) 
     text.add(describe_correction(titrant, correction))
   }
 
+  text
+}
+
+fn describe_withdrawal(titrant: Titrant, withdrawal: Withdrawal) -> Text {
+  var text = "withdrew #{withdrawal.entry}: {withdrawal.reason}\n"
+  for correction in withdrawal.corrections { text.add(describe_correction(titrant, correction)) }
+  for each in withdrawal.uncorrected { text.add("  uncorrected #{each.assay}\n") }
   text
 }
 
@@ -178,7 +185,7 @@ pub fn explain(refusal: Refusal) -> Text {
     :concentration_out_of_range =>
       "that mass and volume give a concentration too small or too large to record"
     :not_waiting(number) => "#{number} isn't a replicate that's waiting to be used"
-    :not_standing(number) => "#{number} isn't an assay that still stands"
+    :not_standing(number) => "#{number} isn't an assay or a standardization that still stands"
     :too_few_replicates(count) => "a standardization needs {grubbs.min_replicates} replicates, and the titrant has {count} waiting"
     :same_time_as_previous => "a standardization has to be later than the previous one"
     :replicates_disagree(kept) => {

@@ -1,26 +1,25 @@
 // Matches the saved corrections to their assays, for an auditor.
 part of titrants
 
-// Returns each corrected concentration, by the number of its assay.
+// Returns each corrected concentration that's in force, by the number of its assay.
 pub fn Titrant.corrected_concentrations(self) -> Map<Int, Concentration> {
   // The values are the ones that were saved, and no correction is missed.
-  claim every number, concentration in result { @is_saved(number, concentration) }
-  claim every entry in @entries {
-    if entry.event is :standardized(standardization) {
-      every correction in standardization.corrections { result.has(correction.assay) }
-    }
-  }
+  claim every number: Int { result.get(number) == in_force(@entries, number) }
 
-  claim every position, entry in @entries {
-    if @has_sound_corrections() and entry.event is :assayed(_) {
+  claim every position in 0..@entries.size {
+    if @has_sound_corrections() and @is_standing_assay(position) {
       @is_right_for(position, result.get(position + 1))
     }
   }
 
   var corrected = Map<Int, Concentration>()
   for entry in @entries {
-    :standardized(standardization) = entry.event else continue
-    for correction in standardization.corrections {
+    if entry.event is :withdrew(withdrawal) {
+      _ = corrected.swap_remove(withdrawal.entry)
+      for each in withdrawal.uncorrected { _ = corrected.swap_remove(each.assay) }
+    }
+
+    for correction in entry.event.corrections() {
       corrected[correction.assay] = correction.concentration
     }
   }
@@ -28,64 +27,48 @@ pub fn Titrant.corrected_concentrations(self) -> Map<Int, Concentration> {
   corrected
 }
 
-spec fn Titrant.is_saved(self, assay: Int, concentration: Concentration) -> Bool {
-  any entry in @entries {
-    entry.event is :standardized(standardization)
-      and standardization.corrections.has(Correction { assay, concentration })
+// The latest correction that was saved for an assay, unless a withdrawal has since ended it.
+spec fn in_force(entries: [Entry], assay: Int) -> Concentration? {
+  latest = entries.last() else return none
+  if latest.event.corrections().last_where(each => each.assay == assay) is some(correction) {
+    return correction.concentration
   }
+
+  if latest.event is :withdrew(withdrawal)
+      and (withdrawal.entry == assay or withdrawal.uncorrected.any(each => each.assay == assay)) {
+    return none
+  }
+
+  in_force(entries[..entries.size - 1], assay)
 }
 
-// Whether `corrected` is what an auditor should see beside the assay at this position: nothing
-// until the next standardization, and then the interpolation between the two around it.
+// Whether `corrected` is what an auditor should see beside the standing assay at this position: the
+// interpolation between the nearest standing standardizations, or nothing if either is missing.
 pub spec fn Titrant.is_right_for(self, position: Int, corrected: Concentration?) -> Bool {
-  if @is_recent(position) { return corrected is none }
+  if @has_no_standardization(0, position) or @has_no_standardization(position + 1, @entries.size) {
+    return corrected is none
+  }
+
   every later in position + 1..@entries.size {
     every earlier in 0..position {
-      if @are_consecutive(earlier, later) {
+      if @is_nearest_before(earlier, position) and @is_nearest_after(later, position) {
         corrected is some(found) and @interpolates(found, earlier, later, position)
       }
     }
   }
 }
 
-// Whether each standardization corrects the assays since the previous one, and nothing else. This
-// isn't a claim on Titrant, since a saved history is replayed without being worked out again.
+// Whether each standing assay has the right correction in force, and no entry names one that's yet
+// to come. This isn't a claim on Titrant, since a saved history is replayed without being worked
+// out again.
 pub spec fn Titrant.has_sound_corrections(self) -> Bool {
-  every later, entry in @entries {
-    if entry.event is :standardized(new) { @are_sound(new.corrections, later) }
-  }
-}
-
-spec fn Titrant.are_sound(self, corrections: [Correction], later: Int) -> Bool {
-  only_those = every correction in corrections {
-    1 <= correction.assay <= later and @has_no_standardization(correction.assay - 1, later)
+  are_right = every position in 0..@entries.size {
+    if @is_standing_assay(position) { @is_right_for(position, in_force(@entries, position + 1)) }
   }
 
-  only_those and every earlier in 0..later {
-    if @are_consecutive(earlier, later) {
-      (every correction in corrections {
-        @interpolates(correction.concentration, earlier, later, correction.assay - 1)
-      })
-        and every position, entry in @entries {
-          if earlier < position < later and entry.event is :assayed(_) {
-            corrections.any(correction => correction.assay == position + 1)
-          }
-        }
-    }
-  }
-}
-
-// Whether these are the positions of a standardization and the next one.
-spec fn Titrant.are_consecutive(self, earlier: Int, later: Int) -> Bool {
-  earlier < later
-    and @point(earlier) is not none
-    and @point(later) is not none
-    and @has_no_standardization(earlier + 1, later)
-}
-
-spec fn Titrant.has_no_standardization(self, start: Int, end: Int) -> Bool {
-  every position, entry in @entries {
-    if start <= position < end { entry.event is not :standardized(_) }
+  are_right and every position, entry in @entries {
+    (if entry.event is :withdrew(withdrawal) { withdrawal.entry <= position })
+      and entry.event.corrections().all(correction => correction.assay <= position)
   }
 }
 

@@ -40,8 +40,17 @@ pub data Standardization {
   corrections: List<Correction>,
 }
 
-// `entry` is the number of the entry that no longer stands.
-pub data Withdrawal { entry: Int, reason: Label }
+// An assay that's left with no correction.
+pub data Uncorrected { assay: Int }
+
+// `entry` is the number of the entry that no longer stands. The assays that this affects are either
+// all corrected afresh or all left uncorrected, so at most one of the lists has any.
+pub data Withdrawal {
+  entry: Int,
+  reason: Label,
+  corrections: List<Correction>,
+  uncorrected: List<Uncorrected>,
+}
 
 pub type Event =
   | weighed(Weighing)
@@ -49,6 +58,14 @@ pub type Event =
   | assayed(Assay)
   | voided(replicate: Int, reason: Label)
   | withdrew(Withdrawal)
+
+pub fn Event.corrections(self) -> [Correction] {
+  match self {
+    :standardized(standardization) => standardization.corrections
+    :withdrew(withdrawal) => withdrawal.corrections
+    :weighed(_) | :assayed(_) | :voided(_, _) => []
+  }
+}
 
 // `at` is when the work was done. `entered` is when it was recorded, which may be later.
 pub data Entry { at: Moment, entered: Moment, event: Event }

@@ -9,7 +9,8 @@ import statistics/drift { Point }
 import statistics/grubbs { Replicate }
 import statistics/titration { Concentration, Micrograms, Microlitres }
 import ./records {
-  Assay, Correction, Entry, Event, Label, Standard, Standardization, Weighing, Withdrawal,
+  Assay, Correction, Entry, Event, Label, Standard, Standardization, Uncorrected, Weighing,
+  Withdrawal,
 }
 
 pub type Titrant { pub readonly standard: Standard, pub readonly entries: List<Entry> = [] }
@@ -63,7 +64,8 @@ fn Titrant.can_log_at(self, at: Moment) -> Bool {
   @entries.is_empty() or @entries[@entries.size - 1].at <= at
 }
 
-// Whether the entry at this position came after the latest standardization, if there is one.
+// Whether the entry at this position came after the latest standardization, if there is one. A
+// withdrawn one counts here, since its replicates stay used.
 spec fn Titrant.is_recent(self, position: Int) -> Bool {
   0 <= position < @entries.size
     and every later in position..@entries.size { @entries[later].event is not :standardized(_) }
@@ -77,19 +79,25 @@ fn Titrant.first_recent(self) -> Int {
   latest + 1
 }
 
-// Returns what the latest standardization found.
+// Returns what the latest standing standardization found.
 pub fn Titrant.current(self) -> Point? {
-  claim (result is none) == @entries.all(entry => entry.event is not :standardized(_))
+  claim (result is none) == @has_no_standardization(0, @entries.size)
   claim every position, entry in @entries {
-    if entry.event is :standardized(latest)
-        and (position == @entries.size - 1 or @is_recent(position + 1)) {
+    if entry.event is :standardized(latest) and @is_nearest_before(position, @entries.size) {
       result == Point { at: entry.at, concentration: latest.concentration }
     }
   }
 
-  entry = try @entries.get(@first_recent() - 1)
-  :standardized(latest) = entry.event else panic("recent entries follow a standardization")
-  Point { at: entry.at, concentration: latest.concentration }
+  @found_at(try @standardization_before(@entries.size))
+}
+
+// Returns what the standardization at this position found.
+fn Titrant.found_at(self, position: Int) -> Point {
+  require 0 <= position < @entries.size
+
+  entry = @entries[position]
+  :standardized(standardization) = entry.event else panic("that's a standardization's position")
+  Point { at: entry.at, concentration: standardization.concentration }
 }
 
 // Whether an entry between the one with this number and the position `end` voids it.
@@ -160,7 +168,8 @@ pub spec fn Titrant.allows(self, request: Request, at: Moment, now: Moment) -> B
     :weigh(mass, volume) =>
       mass > 0 and volume > 0 and titration.is_in_range(mass, volume, @standard.equivalent_mass)
     :void(number, _) => @is_waiting(number)
-    :withdraw(number, _) => @is_standing_assay(number - 1)
+    :withdraw(number, _) =>
+      @is_standing_assay(number - 1) or @is_standing_standardization(number - 1)
     :assay(_, volume) => volume > 0 and @current() is not none
     :standardize => @waiting_replicates().size >= 3
       and (if @current() is some(previous) { previous.at < at })
@@ -202,7 +211,9 @@ pub fn Titrant.decide(self, request: Request, at: Moment, now: Moment) -> Entry 
       and withdrawal.reason == reason
   }
 
-  // An assay has the latest standardization's concentration.
+  claim if succeeds and result.event is :withdrew(withdrawal) { @has_right_effects(withdrawal) }
+
+  // An assay has the latest standing standardization's concentration.
   claim if succeeds and request is :assay(sample, volume) {
     result.event is :assayed(assay)
       and assay.sample == sample
@@ -233,13 +244,17 @@ pub fn Titrant.decide(self, request: Request, at: Moment, now: Moment) -> Entry 
     grubbs.are_within_two_percent(new.screening.kept, new.concentration)
   }
 
-  // It corrects the assays since the previous one. The first has nothing to correct.
+  // It corrects the standing assays since the previous standing one, if there is one.
   claim if succeeds and result.event is :standardized(new) {
-    if @current() is some(previous) {
-      point = Point { at, concentration: new.concentration }
-      @corrects_recent_assays(new.corrections, previous, point)
-    } else {
+    if @has_no_standardization(0, @entries.size) {
       new.corrections.is_empty()
+    } else {
+      point = Point { at, concentration: new.concentration }
+      every earlier in 0..@entries.size {
+        if @is_nearest_before(earlier, @entries.size) {
+          @corrects(new.corrections, earlier, @entries.size, point)
+        }
+      }
     }
   }
 
@@ -290,54 +305,55 @@ fn Titrant.standardize(self, at: Moment) -> Standardization {
     fail Refusal.replicates_disagree(screening.kept)
   }
 
-  previous = @current() else return Standardization { concentration, screening, corrections: [] }
-  corrections = @corrections(previous, Point { at, concentration })
+  earlier = @standardization_before(@entries.size)
+    else return Standardization { concentration, screening, corrections: [] }
+  corrections = @corrections(earlier, @entries.size, Point { at, concentration })
   Standardization { concentration, screening, corrections }
 }
 
-// Whether each standing assay between the two standardizations is corrected once, and nothing else
-// is.
-spec fn Titrant.corrects_recent_assays(
+// Whether each standing assay between two standardizations is corrected once and in order, and
+// nothing else is. They're at these positions, and the later one, which may be new, found `next`.
+spec fn Titrant.corrects(
   self,
   corrections: [Correction],
-  previous: Point,
-  new: Point,
+  earlier: Int,
+  later: Int,
+  next: Point,
 ) -> Bool {
+  previous = @point(earlier) else return false
   only_those = every correction in corrections {
-    @is_recent(correction.assay - 1)
+    earlier < correction.assay - 1 < later
       and @is_standing_assay(correction.assay - 1)
-      and previous.at <= @entries[correction.assay - 1].at <= new.at
+      and previous.at <= @entries[correction.assay - 1].at <= next.at
       and drift.is_interpolated(
         correction.concentration,
         previous,
-        new,
+        next,
         @entries[correction.assay - 1].at,
       )
   }
 
-  all_of_them = every position in 0..@entries.size {
-    if @is_recent(position) and @is_standing_assay(position) {
-      corrections.count(correction => correction.assay == position + 1) == 1
+  all_of_them = every position in earlier + 1..later {
+    if @is_standing_assay(position) {
+      corrections.any(correction => correction.assay == position + 1)
     }
   }
 
-  only_those and all_of_them
+  only_those and all_of_them and every second in 0..corrections.size {
+    every first in 0..second { corrections[first].assay < corrections[second].assay }
+  }
 }
 
-fn Titrant.corrections(self, previous: Point, new: Point) -> List<Correction> {
-  require @current() == previous, previous.at < new.at, @can_log_at(new.at)
-  claim @corrects_recent_assays(result, previous, new)
+fn Titrant.corrections(self, earlier: Int, later: Int, next: Point) -> List<Correction> {
+  require 0 <= earlier < later <= @entries.size
+  require @entries[earlier].at < next.at, @entries[later - 1].at <= next.at
+  claim @corrects(result, earlier, later, next)
 
-  withdrawn = @withdrawn()
-  var corrections = List<Correction>()
-  for position in @first_recent()..@entries.size {
-    entry = @entries[position]
-    if entry.event is not :assayed(_) or withdrawn.has(position + 1) { continue }
-    concentration = drift.interpolate(previous, new, entry.at)
-    corrections.push(Correction { assay: position + 1, concentration })
-  }
-
-  corrections
+  previous = @found_at(earlier)
+  @standing_assays(earlier + 1, later).map(position => Correction {
+    assay: position + 1,
+    concentration: drift.interpolate(previous, next, @entries[position].at),
+  })
 }
 
 fn Titrant.assay(self, sample: Label, microlitres: Int) -> Assay {

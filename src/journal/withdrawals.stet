@@ -14,6 +14,30 @@ pub spec fn Titrant.is_standing_assay(self, position: Int) -> Bool {
     and not @is_withdrawn(position + 1, @entries.size)
 }
 
+spec fn Titrant.is_standing_standardization(self, position: Int) -> Bool {
+  0 <= position < @entries.size
+    and @entries[position].event is :standardized(_)
+    and not @is_withdrawn(position + 1, @entries.size)
+}
+
+// Whether none stands between these positions.
+spec fn Titrant.has_no_standardization(self, start: Int, end: Int) -> Bool {
+  every position in start..end { not @is_standing_standardization(position) }
+}
+
+// Whether `earlier` is the position of the nearest standing standardization before this one.
+spec fn Titrant.is_nearest_before(self, earlier: Int, position: Int) -> Bool {
+  earlier < position
+    and @is_standing_standardization(earlier)
+    and @has_no_standardization(earlier + 1, position)
+}
+
+spec fn Titrant.is_nearest_after(self, later: Int, position: Int) -> Bool {
+  later > position
+    and @is_standing_standardization(later)
+    and @has_no_standardization(position + 1, later)
+}
+
 // Returns the numbers of the entries that have been withdrawn.
 pub fn Titrant.withdrawn(self) -> Set<Int> {
   claim every number: Int { result.has(number) == @is_withdrawn(number, @entries.size) }
@@ -26,11 +50,121 @@ pub fn Titrant.withdrawn(self) -> Set<Int> {
   withdrawn
 }
 
+// Returns the position of the nearest standing standardization before this one.
+fn Titrant.standardization_before(self, position: Int) -> Int? {
+  require 0 <= position <= @entries.size
+  claim if result is some(earlier) {
+    @is_nearest_before(earlier, position)
+  } else {
+    @has_no_standardization(0, position)
+  }
+
+  withdrawn = @withdrawn()
+  for earlier in reverse 0..position {
+    if @entries[earlier].event is :standardized(_) and not withdrawn.has(earlier + 1) {
+      return earlier
+    }
+  }
+
+  none
+}
+
+fn Titrant.standardization_after(self, position: Int) -> Int? {
+  require 0 <= position < @entries.size
+  claim if result is some(later) {
+    @is_nearest_after(later, position)
+  } else {
+    @has_no_standardization(position + 1, @entries.size)
+  }
+
+  withdrawn = @withdrawn()
+  for later in position + 1..@entries.size {
+    if @entries[later].event is :standardized(_) and not withdrawn.has(later + 1) { return later }
+  }
+
+  none
+}
+
+// Returns the positions of the standing assays between these two, in order.
+fn Titrant.standing_assays(self, start: Int, end: Int) -> List<Int> {
+  require 0 <= start, end <= @entries.size
+
+  withdrawn = @withdrawn()
+  var assays = List<Int>()
+  for position in start..end {
+    if @entries[position].event is :assayed(_) and not withdrawn.has(position + 1) {
+      assays.push(position)
+    }
+  }
+
+  assays
+}
+
+// Whether the entry at this position is an assay that the withdrawal of a standardization affects.
+spec fn Titrant.affects(self, withdrawn: Int, position: Int) -> Bool {
+  @is_standing_assay(position)
+    and @has_no_standardization(withdrawn + 1, position)
+    and @has_no_standardization(position + 1, withdrawn)
+}
+
+// Whether a withdrawal that's about to be logged does what it should to each assay.
+spec fn Titrant.has_right_effects(self, withdrawal: Withdrawal) -> Bool {
+  withdrawn = withdrawal.entry - 1
+  if @is_standing_assay(withdrawn) {
+    return withdrawal.corrections.is_empty() and withdrawal.uncorrected.is_empty()
+  }
+
+  if @has_no_standardization(0, withdrawn)
+      or @has_no_standardization(withdrawn + 1, @entries.size) {
+    return withdrawal.corrections.is_empty() and @uncorrects(withdrawal.uncorrected, withdrawn)
+  }
+
+  withdrawal.uncorrected.is_empty() and every earlier in 0..@entries.size {
+    every later in 0..@entries.size {
+      if @is_nearest_before(earlier, withdrawn) and @is_nearest_after(later, withdrawn) {
+        @point(later) is some(next) and @corrects(withdrawal.corrections, earlier, later, next)
+      }
+    }
+  }
+}
+
+// Whether each affected assay is listed once and in order, and nothing else is.
+spec fn Titrant.uncorrects(self, uncorrected: [Uncorrected], withdrawn: Int) -> Bool {
+  only_those = every each in uncorrected { @affects(withdrawn, each.assay - 1) }
+  all_of_them = every position in 0..@entries.size {
+    if @affects(withdrawn, position) { uncorrected.any(each => each.assay == position + 1) }
+  }
+
+  only_those and all_of_them and every second in 0..uncorrected.size {
+    every first in 0..second { uncorrected[first].assay < uncorrected[second].assay }
+  }
+}
+
 fn Titrant.withdraw(self, number: Int, reason: Label) -> Withdrawal {
   if not (1 <= number <= @entries.size) or @withdrawn().has(number) {
     fail Refusal.not_standing(number)
   }
 
-  if @entry(number).event is not :assayed(_) { fail Refusal.not_standing(number) }
-  Withdrawal { entry: number, reason }
+  match @entry(number).event {
+    :assayed(_) => Withdrawal { entry: number, reason, corrections: [], uncorrected: [] }
+    :standardized(_) => @withdraw_standardization(number, reason)
+    :weighed(_) | :voided(_, _) | :withdrew(_) => fail Refusal.not_standing(number)
+  }
+}
+
+fn Titrant.withdraw_standardization(self, number: Int, reason: Label) -> Withdrawal {
+  require 1 <= number <= @entries.size
+
+  before = @standardization_before(number - 1)
+  after = @standardization_after(number - 1)
+  if before is some(earlier) and after is some(later) {
+    next = @found_at(later)
+    if @entries[earlier].at == next.at { panic("no two standing standardizations share a time") }
+    corrections = @corrections(earlier, later, next)
+    return Withdrawal { entry: number, reason, corrections, uncorrected: [] }
+  }
+
+  affected = @standing_assays(before else 0, after else @entries.size)
+  uncorrected = affected.map(position => Uncorrected { assay: position + 1 })
+  Withdrawal { entry: number, reason, corrections: [], uncorrected }
 }
