@@ -426,6 +426,82 @@ test "once the latest is withdrawn, the one before it is used, and no replicate 
   })
 }
 
+test "an assay that loses its correction is suspect if it used a withdrawn standardization"
+    with scenarios {
+  with_damp_standard(() => {
+    _ = ok("withdraw NaOH 9 'damp KHP' --at 2026-12-06T10:00:00Z")
+    before = ok("audit NaOH")
+    withdrawal = ok("withdraw NaOH 14 'wrong bottle' --at 2026-12-06T11:00:00Z")
+    expect withdrawal == """
+      #16 2026-12-06T11:00:00Z withdrew #14: wrong bottle
+        uncorrected #5
+        uncorrected #10, suspect
+
+      """
+    expect ok("results NaOH") == """
+      entry  time                  sample     µL       mol/L      µmol  corrected mol/L  corrected µmol
+      #5     2026-12-02T10:00:00Z  a       20000  0.10000000  2000.000                -               -
+      #10    2026-12-04T10:00:00Z  b       20000  0.10400000  2080.000          suspect         suspect
+
+      """
+
+    // The audit keeps those lines, though #5 becomes suspect and #10 is withdrawn.
+    _ = ok("withdraw NaOH 10 typo --at 2026-12-06T12:00:00Z")
+    expect ok("withdraw NaOH 4 damp --at 2026-12-06T12:00:00Z")
+      == "#18 2026-12-06T12:00:00Z withdrew #4: damp\n  uncorrected #5, suspect\n"
+    expect ok("audit NaOH").starts_with(before + withdrawal)
+  })
+}
+
+test "an assay is suspect by which standardization it used, though their values are equal"
+    with scenarios {
+  with_titrant(() => {
+    for day in [1, 2] {
+      _ = ok(weigh_all([250_000, 250_000, 250_000], "2027-01-0{day}T09:00:00Z"))
+      _ = ok("assay NaOH a 1000 --at 2027-01-0{day}T10:00:00Z")
+    }
+
+    expect ok("withdraw NaOH 9 damp --at 2027-01-03T09:00:00Z")
+      .ends_with("damp\n  uncorrected #5\n  uncorrected #10, suspect\n")
+
+    // This one comes after #9, but uses #4.
+    _ = ok("assay NaOH a 1000 --at 2027-01-03T10:00:00Z")
+    expect ok("results NaOH") == """
+      entry  time                  sample    µL       mol/L     µmol  corrected mol/L  corrected µmol
+      #5     2027-01-01T10:00:00Z  a       1000  0.10000000  100.000                -               -
+      #10    2027-01-02T10:00:00Z  a       1000  0.10000000  100.000          suspect         suspect
+      #12    2027-01-03T10:00:00Z  a       1000  0.10000000  100.000                -               -
+
+      """
+    expect ok(weigh_all([250_000, 250_000, 250_000], "2027-01-04T09:00:00Z")).count("corrected")
+      == 3
+    expect not ok("results NaOH").contains("suspect")
+  })
+}
+
+test "an assay whose only standardization is withdrawn stays suspect" with scenarios {
+  with_titrant(() => {
+    _ = ok("add KOH --standard KHP --equivalent-mass 204.2212")
+    _ = ok("weigh KOH 531400 25110 --at 2026-12-08T09:00:00Z")
+    _ = ok("weigh KOH 529800 25040 --at 2026-12-08T09:10:00Z")
+    _ = ok("weigh KOH 533700 25210 --at 2026-12-08T09:20:00Z")
+    _ = ok("standardize KOH --at 2026-12-08T09:30:00Z")
+    _ = ok("assay KOH vinegar-7 18420 --at 2026-12-08T14:00:00Z")
+    expect ok("withdraw KOH 4 'the KHP was damp' --at 2026-12-09T08:00:00Z")
+      == "#6 2026-12-09T08:00:00Z withdrew #4: the KHP was damp\n  uncorrected #5, suspect\n"
+
+    suspect = """
+      entry  time                  sample        µL       mol/L      µmol  corrected mol/L  corrected µmol
+      #5     2026-12-08T14:00:00Z  vinegar-7  18420  0.10363142  1908.891          suspect         suspect
+
+      """
+    expect ok("results KOH") == suspect
+    for _ in 0..3 { _ = ok("weigh KOH 511000 25110") }
+    _ = ok("standardize KOH")
+    expect ok("results KOH") == suspect
+  })
+}
+
 test "with none standing, a titrant is as if never standardized" with scenarios {
   with_damp_standard(() => {
     for number in [9, 4, 14] {

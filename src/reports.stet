@@ -44,6 +44,7 @@ pub fn results(titrant: Titrant) -> Text {
 
   corrected = titrant.corrected_concentrations()
   withdrawn = titrant.withdrawn()
+  suspects = titrant.assays_that_used(withdrawn)
   var rows: List<List<Text>> = [result_headings]
   for position, entry in titrant.entries {
     invariant rows.size == 1 + assay_positions(titrant, position).size
@@ -57,8 +58,12 @@ pub fn results(titrant: Titrant) -> Text {
     row += result_cells(assay.volume, assay.concentration)
     row += if withdrawn.has(position + 1) {
       ["withdrawn", "withdrawn"]
+    } else if corrected.get(position + 1) is some(concentration) {
+      result_cells(assay.volume, concentration)
+    } else if suspects.has(position + 1) {
+      ["suspect", "suspect"]
     } else {
-      result_cells(assay.volume, corrected.get(position + 1))
+      ["-", "-"]
     }
 
     rows.push(row)
@@ -74,33 +79,48 @@ spec fn assay_positions(titrant: Titrant, end: Int) -> [Int] {
 spec fn shows_assay(row: [Text], titrant: Titrant, position: Int) -> Bool {
   entry = titrant.entries.get(position) else return false
   :assayed(assay) = entry.event else return false
-  corrected = titrant.corrected_concentrations().get(position + 1)
   row.size == 8
     and row[0] == "#{position + 1}"
     and row[1] == timestamp(entry.at)
     and row[2] == assay.sample
     and row[3] == "{assay.volume}"
     and shows_result(row[4], row[5], assay.volume, assay.concentration)
-    and if titrant.is_standing_assay(position) {
-      shows_result(row[6], row[7], assay.volume, corrected)
-    } else {
-      row[6] == "withdrawn" and row[7] == "withdrawn"
-    }
+    and shows_correction(row[6], row[7], titrant, position, assay.volume)
+}
+
+spec fn shows_correction(
+  strength: Str,
+  amount: Str,
+  titrant: Titrant,
+  position: Int,
+  volume: Microlitres,
+) -> Bool {
+  if not titrant.is_standing_assay(position) {
+    return strength == "withdrawn" and amount == "withdrawn"
+  }
+
+  if titrant.corrected_concentrations().get(position + 1) is some(corrected) {
+    return shows_result(strength, amount, volume, corrected)
+  }
+
+  is_suspect = any source in 0..position {
+    titrant.used(source, position) and titrant.is_withdrawn(source + 1, titrant.entries.size)
+  }
+
+  amount == strength and strength == if is_suspect { "suspect" } else { "-" }
 }
 
 spec fn shows_result(
   strength: Str,
   amount: Str,
   volume: Microlitres,
-  concentration: Concentration?,
+  concentration: Concentration,
 ) -> Bool {
-  known = concentration else return strength == "-" and amount == "-"
-  strength == "{known}" and amount == micromoles(volume, known)
+  strength == "{concentration}" and amount == micromoles(volume, concentration)
 }
 
-fn result_cells(volume: Microlitres, concentration: Concentration?) -> List<Text> {
-  known = concentration else return ["-", "-"]
-  ["{known}", micromoles(volume, known)]
+fn result_cells(volume: Microlitres, concentration: Concentration) -> List<Text> {
+  ["{concentration}", micromoles(volume, concentration)]
 }
 
 // Returns a titrant's whole history.
@@ -144,7 +164,10 @@ fn describe_standardization(titrant: Titrant, standardization: Standardization) 
 fn describe_withdrawal(titrant: Titrant, withdrawal: Withdrawal) -> Text {
   var text = "withdrew #{withdrawal.entry}: {withdrawal.reason}\n"
   for correction in withdrawal.corrections { text.add(describe_correction(titrant, correction)) }
-  for each in withdrawal.uncorrected { text.add("  uncorrected #{each.assay}\n") }
+  for each in withdrawal.uncorrected {
+    text.add("  uncorrected #{each.assay}{if each.is_suspect { ", suspect" } else { "" }}\n")
+  }
+
   text
 }
 

@@ -40,8 +40,9 @@ pub data Standardization {
   corrections: List<Correction>,
 }
 
-// An assay that's left with no correction.
-pub data Uncorrected { assay: Int }
+// An assay that's left with no correction. It's suspect if the standardization that it used was
+// withdrawn, by this entry or an earlier one.
+pub data Uncorrected { assay: Int, is_suspect: Bool }
 
 // `entry` is the number of the entry that no longer stands. The assays that this affects are either
 // all corrected afresh or all left uncorrected, so at most one of the lists has any.

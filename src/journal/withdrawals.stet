@@ -100,6 +100,51 @@ fn Titrant.standing_assays(self, start: Int, end: Int) -> List<Int> {
   assays
 }
 
+// Whether the entry at `earlier` was a standing standardization when the one at `position` was
+// logged.
+spec fn Titrant.stood_at(self, earlier: Int, position: Int) -> Bool {
+  0 <= earlier < min(position, @entries.size)
+    and @entries[earlier].event is :standardized(_)
+    and not @is_withdrawn(earlier + 1, position)
+}
+
+// Whether the assay at `position` took its original concentration from the entry at `source`.
+pub spec fn Titrant.used(self, source: Int, position: Int) -> Bool {
+  @stood_at(source, position)
+    and every later in source + 1..position { not @stood_at(later, position) }
+}
+
+// Returns the numbers of the assays whose original concentration came from one of these entries.
+pub fn Titrant.assays_that_used(self, numbers: Set<Int>) -> Set<Int> {
+  claim every position, entry in @entries {
+    if entry.event is :assayed(_) {
+      result.has(position + 1)
+        == any source in 0..position { @used(source, position) and numbers.has(source + 1) }
+    }
+  }
+
+  // An assay doesn't save which standardization it used, so this follows the history as it stood.
+  var standardizations = List<Int>(), withdrawn = Set<Int>(), assays = Set<Int>()
+  for position, entry in @entries {
+    match entry.event {
+      :standardized(_) => standardizations.push(position + 1)
+      :withdrew(withdrawal) => withdrawn.add(withdrawal.entry)
+      :assayed(_) => {
+        while standardizations.last() is some(latest) and withdrawn.has(latest) {
+          _ = standardizations.pop()
+        }
+
+        if standardizations.last() is some(source) and numbers.has(source) {
+          assays.add(position + 1)
+        }
+      }
+      :weighed(_) | :voided(_, _) => {}
+    }
+  }
+
+  assays
+}
+
 // Whether the entry at this position is an assay that the withdrawal of a standardization affects.
 spec fn Titrant.affects(self, withdrawn: Int, position: Int) -> Bool {
   @is_standing_assay(position)
@@ -128,9 +173,17 @@ spec fn Titrant.has_right_effects(self, withdrawal: Withdrawal) -> Bool {
   }
 }
 
-// Whether each affected assay is listed once and in order, and nothing else is.
+// Whether each affected assay is listed once and in order, with whether it's now suspect, and
+// nothing else is.
 spec fn Titrant.uncorrects(self, uncorrected: [Uncorrected], withdrawn: Int) -> Bool {
-  only_those = every each in uncorrected { @affects(withdrawn, each.assay - 1) }
+  only_those = every each in uncorrected {
+    @affects(withdrawn, each.assay - 1)
+      and each.is_suspect == any source in 0..each.assay - 1 {
+        @used(source, each.assay - 1)
+          and (source == withdrawn or @is_withdrawn(source + 1, @entries.size))
+      }
+  }
+
   all_of_them = every position in 0..@entries.size {
     if @affects(withdrawn, position) { uncorrected.any(each => each.assay == position + 1) }
   }
@@ -164,7 +217,12 @@ fn Titrant.withdraw_standardization(self, number: Int, reason: Label) -> Withdra
     return Withdrawal { entry: number, reason, corrections, uncorrected: [] }
   }
 
+  suspects = @assays_that_used(@withdrawn().union(Set.of([number])))
   affected = @standing_assays(before else 0, after else @entries.size)
-  uncorrected = affected.map(position => Uncorrected { assay: position + 1 })
+  uncorrected = affected.map(position => Uncorrected {
+    assay: position + 1,
+    is_suspect: suspects.has(position + 1),
+  })
+
   Withdrawal { entry: number, reason, corrections: [], uncorrected }
 }
