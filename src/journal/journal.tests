@@ -1,7 +1,7 @@
 import bytes
 import statistics/grubbs { Replicate }
 import statistics/titration { MolesPerLitre }
-import ./records { Event }
+import ./records { Correction, Event }
 
 const phthalate = Standard { name: "KHP", equivalent_mass: 204.2212 }
 
@@ -110,24 +110,56 @@ type Action =
   | void_oldest
   | void(Back)
   | assay
+  | withdraw(Back)
+  | withdraw_assay(choice: u8)
+  | withdraw_standardization(choice: u8)
   | weigh_three_and_standardize(u8, u8, u8)
   | start_over_and_standardize(size: u8, offsets: [u8; 3])  // These are at most 2.55% apart.
 
 type Back = Int where -1 <= it <= 6  // This counts back from the latest entry, of whatever kind.
 data Step { name: Name, wait: Minutes, action: Action }
 
-data ModelAssay { number: Int, minute: Int, original: Int, corrected: Int? = none }
+data ModelStandardization { number: Int, minute: Int, mean: Int }
+data ModelAssay { number: Int, minute: Int, used: ModelStandardization, stands: Bool = true }
 
 // Concentrations are in units of 10⁻⁸ mol/L.
 data Model {
   entry_count: Int = 0,
   waiting: List<(Int, Int)> = [],  // Each has its number and its concentration.
-  latest: (Int, Int)? = none,      // This has its minute and its concentration.
+  standing: List<ModelStandardization> = [],
   assays: List<ModelAssay> = [],
 }
 
 fn nearest(dividend: Int, divisor: Int) -> Int {
   dividend.mul_div(1, divisor, :half_even) else panic("the divisor is positive")
+}
+
+// The nearest standing standardizations before and after the entry with this number.
+fn Model.neighbors(self, number: Int) -> (ModelStandardization?, ModelStandardization?) {
+  (
+    @standing.last_where(each => each.number < number),
+    @standing.first_where(each => each.number > number),
+  )
+}
+
+// The model keeps no corrections, and works each one out from what stands now.
+fn Model.corrected(self, assay: ModelAssay) -> Int? {
+  if not assay.stands { return none }
+  (some(earlier), some(later)) = @neighbors(assay.number) else return none
+  span = later.minute - earlier.minute
+  nearest(earlier.mean * span + (later.mean - earlier.mean) * (assay.minute - earlier.minute), span)
+}
+
+fn Model.is_suspect(self, assay: ModelAssay) -> Bool { not @standing.has(assay.used) }
+
+// The standing assays that lie in the same gap between standing standardizations as this entry.
+fn Model.assays_around(self, number: Int) -> List<ModelAssay> {
+  @assays.filter(assay => assay.stands and @neighbors(assay.number) == @neighbors(number))
+}
+
+fn Model.expect_corrections(self, corrections: [Correction], assays: [ModelAssay]) {
+  expect corrections.map(each => (each.assay, each.concentration.units))
+    == assays.filter_map(assay => @corrected(assay).map(units => (assay.number, units)))
 }
 
 // Logs a request by way of its saved bytes, or returns none if it's refused.
@@ -155,7 +187,7 @@ fn Model.void(edit self, edit real: Journal, name: Label, minute: Int, number: I
 
 fn Model.standardize(edit self, edit real: Journal, name: Label, minute: Int) {
   event = real.try_log(name, minute, :standardize)
-  if @waiting.size < 3 or (@latest is some((then, _)) and then == minute) {
+  if @waiting.size < 3 or @standing.last()?.minute == minute {
     expect event is none
     return
   }
@@ -180,17 +212,33 @@ fn Model.standardize(edit self, edit real: Journal, name: Label, minute: Int) {
 
   some(:standardized(new)) = event else panic("it should have been accepted")
   expect new.screening == screening and new.concentration.units == mean
-  if @latest is some((then, was)) {
-    for edit assay in @assays {
-      if assay.corrected is not none { continue }
-      span = minute - then
-      assay.corrected = nearest(was * span + (mean - was) * (assay.minute - then), span)
-    }
-  }
 
   @entry_count += 1
   @waiting.clear()
-  @latest = (minute, mean)
+  since_previous = @assays_around(@entry_count)
+  @standing.push(ModelStandardization { number: @entry_count, minute, mean })
+  @expect_corrections(new.corrections, since_previous)
+}
+
+fn Model.withdraw(edit self, edit real: Journal, name: Label, minute: Int, number: Int) {
+  event = real.try_log(name, minute, :withdraw(number, "damp"))
+  var affected = List<ModelAssay>()
+  if @assays.find_where(assay => assay.stands and assay.number == number) is some(at) {
+    @assays[at].stands = false
+  } else if @standing.find_where(each => each.number == number) is some(at) {
+    _ = @standing.remove(at)
+    affected = @assays_around(number)
+  } else {
+    expect event is none
+    return
+  }
+
+  some(:withdrew(withdrawal)) = event else panic("it should have been accepted")
+  @entry_count += 1
+  @expect_corrections(withdrawal.corrections, affected)
+  affected.retain(assay => @corrected(assay) is none)
+  expect withdrawal.uncorrected.map(each => (each.assay, each.is_suspect))
+    == affected.map(assay => (assay.number, @is_suspect(assay)))
 }
 
 fn Model.act(edit self, edit real: Journal, name: Label, minute: Int, action: Action) {
@@ -199,10 +247,17 @@ fn Model.act(edit self, edit real: Journal, name: Label, minute: Int, action: Ac
     :void_oldest => @void(edit real, name, minute, @waiting.first()?.0 else @entry_count)
     :void(back) => @void(edit real, name, minute, @entry_count - back)
     :assay => {
-      expect (real.try_log(name, minute, :assay("sample", 100)) is none) == (@latest is none)
-      (_, original) = @latest else return
+      expect (real.try_log(name, minute, :assay("sample", 100)) is none) == @standing.is_empty()
+      used = @standing.last() else return
       @entry_count += 1
-      @assays.push(ModelAssay { number: @entry_count, minute, original })
+      @assays.push(ModelAssay { number: @entry_count, minute, used })
+    }
+    :withdraw(back) => @withdraw(edit real, name, minute, @entry_count - back)
+    :withdraw_assay(choice) => if not @assays.is_empty() {
+      @withdraw(edit real, name, minute, @assays[Int(choice) % @assays.size].number)
+    }
+    :withdraw_standardization(choice) => if not @standing.is_empty() {
+      @withdraw(edit real, name, minute, @standing[Int(choice) % @standing.size].number)
     }
     :weigh_three_and_standardize(first, second, third) => {
       for size in [first, second, third] { @weigh(edit real, name, minute, Int(size) * size) }
@@ -219,6 +274,24 @@ fn Model.act(edit self, edit real: Journal, name: Label, minute: Int, action: Ac
   }
 }
 
+fn Model.expect_same(self, titrant: Titrant) {
+  corrected = titrant.corrected_concentrations()
+  withdrawn = titrant.withdrawn()
+  suspects = titrant.assays_that_used(withdrawn)
+  expect titrant.entries.size == @entry_count
+  expect titrant.current()?.concentration.units == @standing.last()?.mean
+  expect titrant.waiting_replicates().map(each => (each.number, each.concentration.units))
+    == @waiting
+  expect corrected.size == @assays.count(assay => @corrected(assay) is not none)
+  for assay in @assays {
+    expect titrant.entries[assay.number - 1].event is :assayed(logged)
+      and logged.concentration.units == assay.used.mean
+    expect corrected.get(assay.number)?.units == @corrected(assay)
+    expect withdrawn.has(assay.number) != assay.stands
+    expect suspects.has(assay.number) == @is_suspect(assay)
+  }
+}
+
 test "the journal agrees with a plain model" (steps: List<Step>) {
   var real = Journal(), models = [Model {}, Model {}], minute = 0
   for name in Name.all { expect real.apply(real.add(name.name, phthalate)) }
@@ -227,18 +300,26 @@ test "the journal agrees with a plain model" (steps: List<Step>) {
     models[Int(step.name)].act(edit real, step.name.name, minute, step.action)
   }
 
-  for name in Name.all {
-    model = models[Int(name)]
-    titrant = real.titrant(name.name)
-    corrected = titrant.corrected_concentrations()
-    expect titrant.entries.size == model.entry_count
-    expect titrant.waiting_replicates().map(each => (each.number, each.concentration.units))
-      == model.waiting
-    expect corrected.size == model.assays.count(assay => assay.corrected is not none)
-    for assay in model.assays {
-      expect titrant.entries[assay.number - 1].event is :assayed(logged)
-        and logged.concentration.units == assay.original
-      expect corrected.get(assay.number)?.units == assay.corrected
-    }
+  for name in Name.all { models[Int(name)].expect_same(real.titrant(name.name)) }
+}
+
+// Drawn steps seldom withdraw from the middle of a history, so this tries every short run.
+fn Model.try_every_run(self, real: Journal, minute: Int, steps_left: Int) {
+  @expect_same(real.titrant("NaOH"))
+  if steps_left == 0 { return }
+
+  var actions: List<Action> = [:assay, :start_over_and_standardize(u8(minute * minute), [0, 0, 0])]
+  for choice in 0..@assays.size { actions.push(:withdraw_assay(u8(choice))) }
+  for choice in 0..@standing.size { actions.push(:withdraw_standardization(u8(choice))) }
+  for action in actions {
+    var model = copy self, next = copy real
+    model.act(edit next, "NaOH", minute, action)
+    if model.entry_count > @entry_count { model.try_every_run(next, minute + 1, steps_left - 1) }
   }
+}
+
+test "every order of eight assays, standardizations and withdrawals agrees with the model" {
+  var real = Journal()
+  expect real.apply(real.add("NaOH", phthalate))
+  Model {}.try_every_run(real, minute: 0, steps_left: 8)
 }
