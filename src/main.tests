@@ -556,6 +556,7 @@ table Sample  | arguments: Str {
   void        | "void NaOH 6 typo --at 2027-01-06T09:00:00Z"
   assay       | "assay NaOH wine 5000 --at 2027-01-06T09:00:00Z"
   standardize | "standardize NaOH --at 2027-01-06T09:00:00Z"
+  withdraw    | "withdraw NaOH 4 damp --at 2027-01-06T09:00:00Z"
   results     | "results NaOH"
 }
 
@@ -591,8 +592,19 @@ test "text with something to see keeps its invisible characters" with scenarios 
 }
 
 test "a crash or a failing disk leaves an entry whole or absent" with scenarios {
-  command = each(Sample.add, :weigh, :void, :assay, :standardize)
+  command = each(Sample.add, :weigh, :void, :assay, :standardize, :withdraw)
   with_history(() => check_all_or_nothing(command.arguments, reads: views))
+}
+
+test "a crash leaves a withdrawal with all of its corrections, or absent" with scenarios {
+  withdraw = "withdraw NaOH 9 damp --at 2026-12-06T10:00:00Z"
+  with_damp_standard(() => check_all_or_nothing(withdraw, reads: views))
+}
+
+test "two withdrawals at once each correct from what the other left" with scenarios {
+  at = "--at 2026-12-06T10:00:00Z"
+  other = "withdraw NaOH {each(5, 9, 14)} typo {at}"
+  with_damp_standard(() => check_concurrent("withdraw NaOH 9 damp {at}", other, reads: views))
 }
 
 test "a crash while the journal is being made leaves it usable" with scenarios {
@@ -796,6 +808,19 @@ test "a journal that an earlier build wrote can be read and added to" with scena
       """
     expect ok("assay NaOH wine 1000 --at 2026-12-04T09:00:00Z")
       == "#13 2026-12-04T09:00:00Z assay of wine: 1000 µL, 0.09964834 mol/L, 99.648 µmol\n"
+  })
+}
+
+test "the entries that an earlier build recorded can be withdrawn" with scenarios {
+  scenarios.run(main, autostart: false, () => {
+    for (name, saved) in earlier_journal { write_file("journal/{name}", saved) }
+    before = ok("audit NaOH")
+    at = "--at 2026-12-04T09:00:00Z"
+    expect ok("withdraw NaOH 12 damp {at}").ends_with("#12: damp\n  uncorrected #6\n")
+    expect ok("results NaOH").ends_with("1843.764                -               -\n")
+    expect ok("withdraw NaOH 5 damp {at}").ends_with("#5: damp\n  uncorrected #6, suspect\n")
+    expect ok("withdraw NaOH 6 typo {at}") == "#15 2026-12-04T09:00:00Z withdrew #6: typo\n"
+    expect ok("audit NaOH").starts_with(before)
   })
 }
 

@@ -1,5 +1,6 @@
 // Runs the built program on a journal far larger than a lab's: 200,000 assays that one
-// standardization has to correct, and 2,000 replicates that it has to screen.
+// standardization has to correct, and 2,000 replicates that it has to screen. Withdrawals then
+// correct them all again, and leave them all suspect.
 import error
 import exec
 import ./fixture { check, write_journal }
@@ -21,6 +22,20 @@ fn main() {
   audit = exec.output("{program} audit NaOH", timeout: 1m)
   check(audit.count("2000.000 µmol to 0.09900000 mol/L") == assay_count, "the audit has them too")
 
-  assay = exec.output("{program} assay NaOH last 1000", timeout: 1m)
+  assay = exec.output("{program} assay NaOH last 1000 --at 1970-01-01T00:04:00Z", timeout: 1m)
   check(assay.contains("96.000 µmol"), "the journal can still be added to")
+
+  for _ in 0..3 {
+    _ = exec.output("{program} weigh NaOH 240000 25000 --at 1970-01-01T00:08:00Z", timeout: 1m)
+  }
+
+  _ = exec.output("{program} standardize NaOH --at 1970-01-01T00:08:00Z", timeout: 1m)
+  second = 4 + assay_count + replicate_count + 1
+  corrected = exec.output("{program} withdraw NaOH {second} damp", timeout: 1m)
+  check(corrected.count(" 1990.000 µmol\n") == assay_count, "a withdrawal corrects each afresh")
+
+  uncorrected = exec.output("{program} withdraw NaOH 4 damp", timeout: 1m)
+  check(uncorrected.count(", suspect\n") == assay_count + 1, "another leaves each suspect")
+  suspect = exec.output("{program} results NaOH", timeout: 1m)
+  check(suspect.count(" suspect\n") == assay_count + 1, "the results say so")
 }
