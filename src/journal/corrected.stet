@@ -13,33 +13,76 @@ pub fn Titrant.corrected_concentrations(self) -> Map<Int, Concentration> {
   }
 
   var corrected = Map<Int, Concentration>()
-  for entry in @entries {
-    if entry.event is :withdrew(withdrawal) {
-      _ = corrected.swap_remove(withdrawal.entry)
-      for each in withdrawal.uncorrected { _ = corrected.swap_remove(each.assay) }
+  for position, entry in @entries {
+    invariant every number: Int {
+      corrected.get(number) == in_force(@entries[..position], number)
     }
 
-    for correction in entry.event.corrections() {
-      corrected[correction.assay] = correction.concentration
-    }
+    revise(edit corrected, entry.event)
   }
 
   corrected
 }
 
+fn revise(edit corrected: Map<Int, Concentration>, event: Event) {
+  claim every number: Int {
+    corrected.get(number) == revised(event, number, (old corrected).get(number))
+  }
+
+  if event is :withdrew(withdrawal) {
+    _ = corrected.swap_remove(withdrawal.entry)
+    for index, each in withdrawal.uncorrected {
+      invariant every number: Int {
+        corrected.get(number)
+          == if number == withdrawal.entry
+              or withdrawal.uncorrected[..index].any(done => done.assay == number) {
+                none
+              } else {
+                (old corrected).get(number)
+              }
+      }
+
+      _ = corrected.swap_remove(each.assay)
+    }
+  }
+
+  spec left = corrected
+  corrections = event.corrections()
+  for index, correction in corrections {
+    invariant every number: Int {
+      corrected.get(number) == (last_for(corrections[..index], number) else left.get(number))
+    }
+
+    corrected[correction.assay] = correction.concentration
+  }
+}
+
 // The latest correction that was saved for an assay, unless a withdrawal has since ended it.
 spec fn in_force(entries: [Entry], assay: Int) -> Concentration? {
   latest = entries.last() else return none
-  if latest.event.corrections().last_where(each => each.assay == assay) is some(correction) {
-    return correction.concentration
+  revised(latest.event, assay, in_force(entries[..entries.size - 1], assay))
+}
+
+// An assay's correction after this event, given the one that it had before.
+spec fn revised(event: Event, assay: Int, before: Concentration?) -> Concentration? {
+  is_ended = event is :withdrew(withdrawal)
+    and (withdrawal.entry == assay or withdrawal.uncorrected.any(each => each.assay == assay))
+  last_for(event.corrections(), assay) else if is_ended { none } else { before }
+}
+
+spec fn last_for(corrections: [Correction], assay: Int) -> Concentration? {
+  claim if result is some(concentration) {
+    corrections.any(each => each.assay == assay and each.concentration == concentration)
+  } else {
+    corrections.all(each => each.assay != assay)
   }
 
-  if latest.event is :withdrew(withdrawal)
-      and (withdrawal.entry == assay or withdrawal.uncorrected.any(each => each.assay == assay)) {
-    return none
+  last = corrections.last() else return none
+  if last.assay == assay {
+    last.concentration
+  } else {
+    last_for(corrections[..corrections.size - 1], assay)
   }
-
-  in_force(entries[..entries.size - 1], assay)
 }
 
 // Whether `corrected` is what an auditor should see beside the standing assay at this position: the
@@ -102,5 +145,11 @@ pub proof fn deciding_keeps_corrections_sound(
 ) {
   claim if was.has_sound_corrections() and was.decide(request, at, now) returns entry {
     if next.entries == was.entries + [entry] { next.has_sound_corrections() }
+  }
+
+  if was.has_sound_corrections()
+      and was.decide(request, at, now) returns entry
+      and next.entries == was.entries + [entry] {
+    right_entry_keeps_corrections_sound(was, next, entry)
   }
 }

@@ -2,7 +2,7 @@
 // only state, and everything else is worked out from it. Entries are numbered from 1.
 pub module
 
-part corrected, withdrawals
+part corrected, withdrawals, soundness
 
 import big { is_rounded_quotient }
 import statistics/drift { Point }
@@ -245,18 +245,7 @@ pub fn Titrant.decide(self, request: Request, at: Moment, now: Moment) -> Entry 
   }
 
   // It corrects the standing assays since the previous standing one, if there is one.
-  claim if succeeds and result.event is :standardized(new) {
-    if @has_no_standardization(0, @entries.size) {
-      new.corrections.is_empty()
-    } else {
-      point = Point { at, concentration: new.concentration }
-      every earlier in 0..@entries.size {
-        if @is_nearest_before(earlier, @entries.size) {
-          @corrects(new.corrections, earlier, @entries.size, point)
-        }
-      }
-    }
-  }
+  claim if succeeds and result.event is :standardized(new) { @corrects_since_previous(new, at) }
 
   if at > now { fail Refusal.in_future }
   if not @can_log_at(at) {
@@ -309,6 +298,18 @@ fn Titrant.standardize(self, at: Moment) -> Standardization {
     else return Standardization { concentration, screening, corrections: [] }
   corrections = @corrections(earlier, @entries.size, Point { at, concentration })
   Standardization { concentration, screening, corrections }
+}
+
+spec fn Titrant.corrects_since_previous(self, new: Standardization, at: Moment) -> Bool {
+  if @has_no_standardization(0, @entries.size) { return new.corrections.is_empty() }
+  every earlier in 0..@entries.size {
+    if @is_nearest_before(earlier, @entries.size) {
+      @corrects(new.corrections, earlier, @entries.size, Point {
+        at,
+        concentration: new.concentration,
+      })
+    }
+  }
 }
 
 // Whether each standing assay between two standardizations is corrected once and in order, and
