@@ -45,6 +45,7 @@ There are none.
 - An uncorrected standing assay is `suspect` if the standardization that it used is now withdrawn,
   even if a standing one has the same value. With no standing one before it, it's suspect for good.
 - `results` shows only the correction in force. `audit` shows each entry as it was printed.
+- A build from before `withdraw` can't read a journal that has a withdrawal in it, and exits with 3.
 - New assays and `list` use the latest standing standardization. If none stands, the titrant is as if
   never standardized.
 - Of two replicates that are equally far from the mean, the earlier is tested first.

@@ -3,7 +3,8 @@
 A journal of titrant standardizations. It works out each replicate's concentration from a weighing
 of a primary standard, drops outliers by Grubbs's test, and records the mean. Each new
 standardization corrects the assays since the previous one, by interpolating between the two in
-time. The original values stay beside the corrected ones.
+time. The original values stay beside the corrected ones. A bad standardization or assay can be
+withdrawn, and stays in the audit.
 
 ## Using it
 Build it with `stet build -o tmp/titrant`, and put tmp/titrant on your PATH. Masses are whole
@@ -55,34 +56,79 @@ that `--journal` names.
 | 3 | The journal can't be read or written. The message says if the entry may have been recorded |
 | 4 | It's done, but the output was lost |
 
+## Recovering from a bad standardization
+Say that the standard was damp for #12 above. Find its number with `audit`, withdraw it, and
+standardize again from new replicates.
+
+```sh
+titrant assay NaOH vinegar-8 18420 --at 2026-12-04T10:00:00Z    # uses #12
+titrant withdraw NaOH 12 'the KHP was damp' --at 2026-12-04T15:00:00Z
+```
+```text
+#14 2026-12-04T15:00:00Z withdrew #12: the KHP was damp
+  uncorrected #6
+  uncorrected #13, suspect
+```
+```sh
+titrant weigh NaOH 511500 25060 --at 2026-12-05T09:00:00Z
+titrant weigh NaOH 508300 24900 --at 2026-12-05T09:10:00Z
+titrant weigh NaOH 509800 24980 --at 2026-12-05T09:20:00Z
+titrant standardize NaOH --at 2026-12-05T10:00:00Z    # corrects #6 and #13, from #5
+```
+
+An entry *stands* until it's withdrawn, and only standing standardizations are used. If a good one
+already follows the bad one, the withdrawal itself corrects the assays between its two neighbors.
+Assays with no standing standardization before them are never corrected, so run those again.
+
+Withdraw a mistyped assay in the same way. A withdrawal is final, so check the number first. `audit`
+keeps every earlier entry and correction, and `results` shows what's now in force:
+
+| Corrected columns | Meaning |
+|-|-|
+| Numbers | The interpolation between the nearest standing standardizations on either side |
+| `-` | No standardization stands after the assay yet |
+| `suspect` | It has no correction, and its original value came from a withdrawn standardization |
+| `withdrawn` | The assay was withdrawn |
+
 ## What's proved
 **Requests**
 - A replicate with a mass or a volume of zero or less is refused before its concentration is worked out.
 - A titrant is added just when no existing name looks like its own. Which names look alike is only tested.
-- The journal accepts a weighing, void, assay or standardization just when its titrant is known, its
-  time is in order and not in the future, and it has what NOTES.md says that kind of entry needs. The
-  entry has the titrant, the time and the values that were asked for.
+- The journal accepts a weighing, void, assay, standardization or withdrawal just when its titrant is
+  known, its time is in order and not in the future, and it has what NOTES.md says that kind of entry
+  needs. The entry has the titrant, the time and the values that were asked for.
+- An assay takes the concentration of the latest standing standardization.
 - A replicate's concentration, a standardization's mean and an assay's amount are the exact values,
   rounded once. No whole-number arithmetic overflows.
 
 **Standardizations**
 - A standardization saves Grubbs's test of all the replicates that were weighed since the previous
-  one and not voided, once each, and the mean of those that the test kept.
+  one, withdrawn or not, and weren't voided, once each, and the mean of those that the test kept.
 - No new standardization is saved whose kept replicates are more than 2% of its mean apart, so the mean
   is within 2% of each of them. One that's within the limit is never refused for that.
 - Each pass suspects the replicate that's farthest from the mean of those left, or the earlier of
   two. It's dropped just when its score is above the critical value and more than three are left,
   so at least three are kept. The first pass that drops nothing is the last. Working out the score
   and the critical value is only tested.
-- A standardization corrects each assay of its titrant since the previous one exactly once, and
-  nothing else. Each correction is the interpolation by time, and lies between the two concentrations.
+- A standardization corrects each standing assay of its titrant since the previous standing one exactly
+  once, and nothing else. Each correction is the interpolation by time, and lies between the two
+  concentrations.
+
+**Withdrawals**
+- Withdrawing a standardization lists each standing assay between its standing neighbors once, in
+  order, and nothing else. With a neighbor on both sides, each gets the interpolation between them.
+  Otherwise each is left uncorrected, and is marked suspect just when the standardization that it used
+  is now withdrawn. Withdrawing an assay lists none.
 
 **Results**
-- The table of results has one row for each assay, in order, with its original values and the
-  correction that was saved for it. The proof stops at the text of the cells.
-- If this program decided all of a titrant's entries, that correction is the interpolation between
-  the standardizations on either side of the assay, and there's none until the later one. Replay
-  doesn't work the saved figures out again, so this doesn't cover a log that something else wrote.
+- The table of results has one row for each assay, in order, with its original values. Beside them is
+  `withdrawn` if it was, or else the latest correction that was saved for it, unless a withdrawal ended
+  that. With none, it's `suspect` just when the standardization that it used is withdrawn, and otherwise
+  `-`. The proof stops at the text of the cells.
+- If this program decided all of a titrant's entries, then after any order of entries and withdrawals,
+  a standing assay's correction is the interpolation between the nearest standing standardizations on
+  either side of it, and there's none if either is missing. Replay doesn't work the saved figures out
+  again, so this doesn't cover a log that something else wrote.
 
 **Saving**
 - A record adds one titrant, or one entry at the end of its own titrant's history. It changes no
@@ -110,6 +156,8 @@ that `--journal` names.
   refused stops the command.
 - That damage or a lost file is noticed, whichever of the log's two files holds the records. NOTES.md
   has the cases that can't be told from a crash.
+- That a withdrawal and its corrections survive a crash together, on the simulated machine, and that
+  the audit prints earlier entries and withdrawals as it did before.
 - Which names look alike, on drawn mixes of case, accents, spaces and invisible characters.
 - That only `add` makes a journal, and that one which an earlier build wrote can still be used.
 - Reading the command line and the clock, choosing the folder and the titrant to report on, the
@@ -119,6 +167,8 @@ that `--journal` names.
 - Each record's bytes are read back into the journal before they're saved.
 - A log whose checksums, titrants or times don't fit together is refused.
 - A saved correction that names no assay stops the audit with a panic.
+- A withdrawal panics, and records nothing, if it would interpolate between two standardizations with
+  the same time. The rule on their times keeps this program from recording such a pair.
 
 ## The code
 | Layer | What it does |

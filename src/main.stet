@@ -43,10 +43,11 @@ type Command =
   | void(titrant: Label, entry: Int, reason: NewLabel, When)  // set a mistaken replicate aside
   | standardize(titrant: Label, When)  // record the mean, and correct assays
   | assay(titrant: Label, sample: NewLabel, microlitres: Int, When)  // log an assay
-  | withdraw(titrant: Label, entry: Int, reason: NewLabel, When)  // retract a bad result
-  | list  // print each titrant's concentration
+  // retract an assay or a standardization
+  | withdraw(titrant: Label, entry: Int, reason: NewLabel, When)
+  | list                     // print each titrant's concentration
   | results(titrant: Label)  // print original and corrected assays
-  | audit(titrant: Label)  // print every entry
+  | audit(titrant: Label)    // print every entry
 
 data Add {
   standard: NewLabel,               // the primary standard's name
