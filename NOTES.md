@@ -4,7 +4,8 @@
 There are none.
 
 ## Rules that must always hold
-1. A replicate whose mass or volume is zero or negative is rejected before any arithmetic.
+1. A replicate whose mass or volume is zero or negative is rejected before any arithmetic. That goes
+   for its net volume too, which is the reading less any blank.
 2. Grubbs's test drops at most one replicate per pass, and never leaves fewer than three.
 3. A standardization records the mean of the replicates that the test kept.
 4. A new standardization corrects every standing assay of its titrant that was logged since the
@@ -19,6 +20,8 @@ There are none.
 9. A refused command records nothing.
 10. Every journal that could be read before still reads the same. So a new refusal is for new entries
     alone, and never applies to replaying a record or to finding a titrant.
+11. The audit shows a reading and its blank just as they were entered.
+12. An assay's original amount and each of its corrections use the same net volume.
 
 ## Other rules that a user would notice
 - A titrant's entries are numbered from 1, and their times never go backward. So an assay can't be
@@ -49,9 +52,12 @@ There are none.
 - New assays and `list` use the latest standing standardization. If none stands, the titrant is as if
   never standardized.
 - Of two replicates that are equally far from the mean, the earlier is tested first.
-- An assay needs a standing standardization before it, and a volume above zero.
-- For now, an assay's result is the micromoles of titrant used, and there's no correction for purity
-  or a blank. A purity can be folded into the standard's equivalent mass.
+- An assay needs a standing standardization before it, and a net volume above zero.
+- For now, an assay's result is the micromoles of titrant in its net volume, and there's no correction
+  for purity. A purity can be folded into the standard's equivalent mass.
+- A blank is a whole number, from zero to one less than its reading. Any other whole number exits with 1.
+  It's saved as a number, as a volume is, so `--blank 040` shows as 40.
+- A build from before `--blank` can't read a journal that has a blank in it, and exits with 3.
 - Assays are corrected however small the drift is. Those since the latest standing standardization
   show `-`, unless they're suspect or withdrawn.
 - Concentrations have 8 decimal places, Grubbs's scores 6 and micromoles 3, and ties round to even.
