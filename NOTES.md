@@ -56,8 +56,10 @@ There are none.
 - For now, an assay's result is the micromoles of titrant in its net volume, and there's no correction
   for purity. A purity can be folded into the standard's equivalent mass.
 - A blank is a whole number, from zero to one less than its reading. Any other whole number exits with 1.
-  It's saved as a number, as a volume is, so `--blank 040` shows as 40.
-- A build from before `--blank` can't read a journal that has a blank in it, and exits with 3.
+  It's saved as a number, as a volume is, so `--blank 040` shows as 40. Like any option that's given
+  twice, it takes its last value.
+- A build from before `--blank` exits with 3 on a journal to which a later one has added a replicate or
+  an assay, even with no blank. So upgrade every copy together.
 - Assays are corrected however small the drift is. Those since the latest standing standardization
   show `-`, unless they're suspect or withdrawn.
 - Concentrations have 8 decimal places, Grubbs's scores 6 and micromoles 3, and ties round to even.

@@ -39,7 +39,7 @@ data Options {
 
 type Command =
   | add(titrant: NewLabel, Add)  // start a titrant's history
-  | weigh(titrant: Label, micrograms: Int, microlitres: Int, When)  // record a replicate
+  | weigh(titrant: Label, micrograms: Int, microlitres: Int, Blank, When)  // record a replicate
   | void(titrant: Label, entry: Int, reason: NewLabel, When)  // set a mistaken replicate aside
   | standardize(titrant: Label, When)  // record the mean, and correct assays
   | assay(titrant: Label, sample: NewLabel, microlitres: Int, When)  // log an assay
@@ -54,6 +54,10 @@ data Add {
   equivalent_mass: EquivalentMass,  // the grams of it that react with a mole of titrant
 }
 
+data Blank {
+  blank: Int?,  // the titrant that a blank used, to subtract from the volume
+}
+
 data When {
   at: Moment?,  // when the work was done, if not now, such as 2027-01-04T09:00:00Z
 }
@@ -64,6 +68,7 @@ Add is cli.Cli {
   standard as "--standard NAME", equivalent_mass as "--equivalent-mass GRAMS"
 }
 
+Blank is cli.Cli { blank as "--blank MICROLITRES" }
 When is cli.Cli { at as "--at TIME" }
 
 table Exit       | code: u8 {
@@ -75,8 +80,9 @@ table Exit       | code: u8 {
 // Whether the command asks to log this request, against this titrant and at this time.
 spec fn asks_for(command: Command, name: Label, request: Request, at: Moment, now: Moment) -> Bool {
   match command {
-    :weigh(titrant, mass, volume, when) =>
-      name == titrant and request == :weigh(mass, volume) and at == (when.at else now)
+    :weigh(titrant, mass, reading, options, when) => name == titrant
+      and request == :weigh(mass, reading, options.blank)
+      and at == (when.at else now)
     :void(titrant, number, reason, when) =>
       name == titrant and request == :void(number, reason) and at == (when.at else now)
     :withdraw(titrant, number, reason, when) =>
@@ -153,7 +159,8 @@ fn run(folder: Path, command: Command) -> Text {
       _ = storage.update(folder, loaded => loaded.add(name, standard))
       reports.heading(name, standard)
     }
-    :weigh(name, mass, volume, when) => log(folder, name, :weigh(mass, volume), when)
+    :weigh(name, mass, reading, options, when) =>
+      log(folder, name, :weigh(mass, reading, options.blank), when)
     :void(name, number, reason, when) => log(folder, name, :void(number, reason), when)
     :standardize(name, when) => log(folder, name, :standardize, when)
     :assay(name, sample, volume, when) => log(folder, name, :assay(sample, volume), when)

@@ -103,6 +103,7 @@ test "an argument that can't be read exits with 2" with scenarios {
       "weigh NaOH 0.25 25000",
       "weigh NaOH 1 9223372036854775808",
       "weigh NaOH 1 1 --at yesterday",
+      "standardize NaOH --blank 40",
       "add ' ' --standard KHP --equivalent-mass 1",
       "add HCl --standard KHP --equivalent-mass 0",
       "add HCl --standard KHP --equivalent-mass 1.0000001",
@@ -243,6 +244,58 @@ test "replicates that disagree correct nothing, and even a dropped one still wai
     expect ok("audit NaOH") + ok("results NaOH") == before
     expect ok("list").ends_with("  4\n")
     _ = ok("void NaOH 7 'a digit too many'")
+  })
+}
+
+// The history in the ticket on blanks: #1 to #3 are replicates, and #4 is their standardization.
+fn with_blanks(scene: fn()) {
+  with_titrant(() => {
+    _ = ok(add("KOH"))
+    expect ok("weigh KOH 512300 25100 --blank 40 --at 2026-12-10T09:00:00Z")
+      == "#1 2026-12-10T09:00:00Z replicate: 512300 µg, 25060 µL (read 25100, blank 40), 0.10010193 mol/L\n"
+    expect run_command("weigh KOH 508900 24900 --blank -40 --at 2026-12-10T09:10:00Z")
+      == refused("the blank can't be negative")
+    expect ok("weigh KOH 508900 24900 --at 2026-12-10T09:10:00Z")
+      == "#2 2026-12-10T09:10:00Z replicate: 508900 µg, 24900 µL, 0.10007654 mol/L\n"
+    expect ok("weigh KOH 510700 24980 --blank 0 --at 2026-12-10T09:20:00Z")
+      == "#3 2026-12-10T09:20:00Z replicate: 510700 µg, 24980 µL (read 24980, blank 0), 0.10010888 mol/L\n"
+    expect ok("standardize KOH --at 2026-12-10T10:00:00Z") == """
+      #4 2026-12-10T10:00:00Z standardized: 0.10009578 mol/L, the mean of #1 #2 #3
+        Grubbs's test of 3: G = 1.130387 for #2, critical 1.154305, no outlier
+
+      """
+    scene()
+  })
+}
+
+test "the audit shows each replicate's own reading and blank, if it had one" with scenarios {
+  with_blanks(() => {
+    expect ok("audit KOH").lines().filter(line => line.contains("replicate")).join("\n") == """
+      #1 2026-12-10T09:00:00Z replicate: 512300 µg, 25060 µL (read 25100, blank 40), 0.10010193 mol/L
+      #2 2026-12-10T09:10:00Z replicate: 508900 µg, 24900 µL, 0.10007654 mol/L
+      #3 2026-12-10T09:20:00Z replicate: 510700 µg, 24980 µL (read 24980, blank 0), 0.10010888 mol/L
+      """
+  })
+}
+
+test "a blank that's negative, too large or not a whole number records nothing" with scenarios {
+  command = "weigh KOH 512300 2000"
+  with_blanks(() => {
+    before = ok("audit KOH")
+    for blank in [-1, Int.min_value()] {
+      expect run_command("{command} --blank {blank}") == refused("the blank can't be negative")
+    }
+
+    for blank in [2000, 2001, Int.max_value()] {
+      expect run_command("{command} --blank {blank}")
+        == refused("the blank has to be less than the volume that was read")
+    }
+
+    for blank in ["0.5", "-0.5", "40.0", "4e1", "forty", "''", "", "9223372036854775808"] {
+      expect run_command("{command} --blank {blank}").exit_code == 2
+    }
+
+    expect ok("audit KOH") == before
   })
 }
 

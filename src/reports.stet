@@ -2,7 +2,7 @@
 import journal { Journal }
 import time
 import unicode
-import journal/records { Correction, Standard, Standardization, Withdrawal }
+import journal/records { Blanked, Correction, Standard, Standardization, Withdrawal }
 import journal/titrants { Refusal, Titrant }
 import statistics/grubbs { Pass }
 import statistics/titration { Concentration, Microlitres }
@@ -138,8 +138,10 @@ pub fn audit(name: Str, titrant: Titrant) -> Text {
 pub fn describe(titrant: Titrant, number: Int) -> Text {
   entry = titrant.entry(number)
   details = match entry.event {
-    :weighed(weighing) =>
-      "replicate: {weighing.mass} µg, {weighing.volume} µL, {weighing.concentration} mol/L\n"
+    :weighed(weighing) => {
+      volume = describe_volume(weighing.volume, weighing.blanked)
+      "replicate: {weighing.mass} µg, {volume}, {weighing.concentration} mol/L\n"
+    }
     :voided(replicate, reason) => "voided #{replicate}: {reason}\n"
     :withdrew(withdrawal) => describe_withdrawal(titrant, withdrawal)
     :standardized(standardization) => describe_standardization(titrant, standardization)
@@ -148,6 +150,11 @@ pub fn describe(titrant: Titrant, number: Int) -> Text {
   }
 
   "#{number} {timestamp(entry.at)} {details}"
+}
+
+fn describe_volume(net: Microlitres, blanked: Blanked?) -> Text {
+  typed = blanked else return "{net} µL"
+  "{net} µL (read {typed.reading}, blank {typed.blank})"
 }
 
 fn describe_standardization(titrant: Titrant, standardization: Standardization) -> Text {
@@ -205,6 +212,8 @@ pub fn explain(refusal: Refusal) -> Text {
   match refusal {
     :mass_not_positive => "the mass has to be more than zero"
     :volume_not_positive => "the volume has to be more than zero"
+    :blank_negative => "the blank can't be negative"
+    :blank_not_below_reading => "the blank has to be less than the volume that was read"
     :concentration_out_of_range =>
       "that mass and volume give a concentration too small or too large to record"
     :not_waiting(number) => "#{number} isn't a replicate that's waiting to be used"

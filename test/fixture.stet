@@ -14,7 +14,7 @@ pub fn write_journal(assay_count: Int, replicate_count: Int) {
   log.disable_checkpoints()
   with wal.Wal = edit log {
     save(edit loaded, loaded.add("NaOH", Standard { name: "acid", equivalent_mass: 100 }))
-    for _ in 0..3 { enter(edit loaded, 0, :weigh(250_000, 25_000)) }
+    for _ in 0..3 { enter(edit loaded, 0, :weigh(250_000, 25_000, none)) }
     enter(edit loaded, 0, :standardize)
 
     // Deciding an assay looks back to the standardization, so the rest are copies of the first.
@@ -24,7 +24,7 @@ pub fn write_journal(assay_count: Int, replicate_count: Int) {
     // Every hundredth replicate is an outlier.
     for index in 0..replicate_count {
       mass = if index % 100 == 0 { 300_000 + index } else { 240_000 }
-      enter(edit loaded, 4, :weigh(mass, 25_000))
+      enter(edit loaded, 4, :weigh(mass, 25_000, none))
     }
 
     (is_synced, _) =

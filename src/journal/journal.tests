@@ -8,10 +8,10 @@ const phthalate = Standard { name: "KHP", equivalent_mass: 204.2212 }
 test "a titrant is added once, before anything is logged against it" {
   var journal = Journal()
   now = Moment.epoch()
-  expect journal.log("NaOH", :weigh(1, 1), now, now) fails NameError.unknown("NaOH")
+  expect journal.log("NaOH", :weigh(1, 1, none), now, now) fails NameError.unknown("NaOH")
   expect journal.apply(journal.add("NaOH", phthalate))
   expect journal.add("NaOH", phthalate) fails NameError.taken("NaOH")
-  expect journal.apply(journal.log("NaOH", :weigh(1, 1), now, now))
+  expect journal.apply(journal.log("NaOH", :weigh(1, 1, none), now, now))
   expect journal.titrant("NaOH").entries.size == 1
 }
 
@@ -21,8 +21,8 @@ test "a record that can't follow the others isn't applied" {
   expect journal.apply(added) and not journal.apply(added)
 
   now = Moment.from_seconds(100)
-  early = journal.log("NaOH", :weigh(1, 1), now - 1s, now)
-  expect journal.apply(journal.log("NaOH", :weigh(1, 1), now, now))
+  early = journal.log("NaOH", :weigh(1, 1, none), now - 1s, now)
+  expect journal.apply(journal.log("NaOH", :weigh(1, 1, none), now, now))
   expect not journal.apply(early)
 
   var empty = Journal()
@@ -171,7 +171,7 @@ fn Journal.try_log(edit self, name: Label, minute: Int, request: Request) -> Eve
 }
 
 fn Model.weigh(edit self, edit real: Journal, name: Label, minute: Int, mass: Int) {
-  expect (real.try_log(name, minute, :weigh(mass, 1000)) is not none) == (mass > 0)
+  expect (real.try_log(name, minute, :weigh(mass, 1000, none)) is not none) == (mass > 0)
   if mass == 0 { return }
   @entry_count += 1
   @waiting.push((@entry_count, nearest(mass * 100_000_000 * 10_000, 2_042_212 * 1000)))

@@ -5,7 +5,7 @@ pub module
 import bytes { Bytes }
 import unicode
 import statistics/grubbs { Screening }
-import statistics/titration { Concentration, EquivalentMass, Micrograms, Microlitres }
+import statistics/titration { Blank, Concentration, EquivalentMass, Micrograms, Microlitres }
 
 // Text that an analyst types. It's one line, so that it can't pose as another entry in an audit.
 pub type Label = Text where is_label(it), "has to be one line of text that isn't blank"
@@ -25,7 +25,16 @@ pub fn is_visible(text: Str) -> Bool {
 // A primary standard, such as potassium hydrogen phthalate.
 pub data Standard { name: Label, equivalent_mass: EquivalentMass }
 
-pub data Weighing { mass: Micrograms, volume: Microlitres, concentration: Concentration }
+// What the analyst typed, if a blank was run. It's kept for the audit, and the entry's own `volume`
+// is the net one, from which everything is worked out.
+pub data Blanked { reading: Microlitres, blank: Blank }
+
+pub data Weighing {
+  mass: Micrograms,
+  volume: Microlitres,
+  blanked: Blanked?,
+  concentration: Concentration,
+}
 
 // `concentration` is the one that was in force when the assay was logged.
 pub data Assay { sample: Label, volume: Microlitres, concentration: Concentration }

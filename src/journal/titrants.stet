@@ -7,9 +7,9 @@ part corrected, withdrawals, soundness
 import big { is_rounded_quotient }
 import statistics/drift { Point }
 import statistics/grubbs { Replicate }
-import statistics/titration { Concentration, Micrograms, Microlitres }
+import statistics/titration { Blank, Concentration, Micrograms, Microlitres }
 import ./records {
-  Assay, Correction, Entry, Event, Label, Standard, Standardization, Uncorrected, Weighing,
+  Assay, Blanked, Correction, Entry, Event, Label, Standard, Standardization, Uncorrected, Weighing,
   Withdrawal,
 }
 
@@ -20,7 +20,7 @@ pub type Titrant { pub readonly standard: Standard, pub readonly entries: List<E
 
 // What an analyst asks to record, before any of it has been checked.
 pub type Request =
-  | weigh(mass: Int, volume: Int)
+  | weigh(mass: Int, reading: Int, blank: Int?)
   | standardize
   | assay(sample: Label, volume: Int)
   | void(replicate: Int, reason: Label)
@@ -29,6 +29,8 @@ pub type Request =
 pub type Refusal =
   | mass_not_positive
   | volume_not_positive
+  | blank_negative
+  | blank_not_below_reading
   | concentration_out_of_range
   | not_waiting(replicate: Int)
   | not_standing(entry: Int)
@@ -165,8 +167,9 @@ pub fn Titrant.waiting_replicates(self) -> List<Replicate> {
 pub spec fn Titrant.allows(self, request: Request, at: Moment, now: Moment) -> Bool {
   is_timely = at <= now and @entries.all(entry => entry.at <= at)
   is_timely and match request {
-    :weigh(mass, volume) =>
-      mass > 0 and volume > 0 and titration.is_in_range(mass, volume, @standard.equivalent_mass)
+    :weigh(mass, reading, blank) => mass > 0
+      and 0 <= (blank else 0) < reading
+      and titration.is_in_range(mass, reading - (blank else 0), @standard.equivalent_mass)
     :void(number, _) => @is_waiting(number)
     :withdraw(number, _) =>
       @is_standing_assay(number - 1) or @is_standing_standardization(number - 1)
@@ -191,14 +194,15 @@ pub fn Titrant.decide(self, request: Request, at: Moment, now: Moment) -> Entry 
     result.at == at and result.entered == now and @can_log_at(at)
   }
 
-  claim if request is :weigh(mass, volume) and (mass <= 0 or volume <= 0) {
+  claim if request is :weigh(mass, reading, blank)
+      and (mass <= 0 or reading <= 0 or reading - (blank else 0) <= 0) {
     fails and titration.concentration never called
   }
 
-  claim if succeeds and request is :weigh(mass, volume) {
+  claim if succeeds and request is :weigh(mass, reading, blank) {
     result.event is :weighed(weighing)
       and Int(weighing.mass) == mass
-      and Int(weighing.volume) == volume
+      and Int(weighing.volume) == reading - (blank else 0)
       and titration.concentration(weighing.mass, weighing.volume, @standard.equivalent_mass)
         == weighing.concentration
   }
@@ -253,7 +257,7 @@ pub fn Titrant.decide(self, request: Request, at: Moment, now: Moment) -> Entry 
   }
 
   event: Event = match request {
-    :weigh(mass, volume) => :weighed(@weigh(mass, volume))
+    :weigh(mass, reading, blank) => :weighed(@weigh(mass, reading, blank))
     :void(number, reason) => {
       is_waiting = @waiting_replicates().any(replicate => replicate.number == number)
       if not is_waiting { fail Refusal.not_waiting(number) }
@@ -267,16 +271,24 @@ pub fn Titrant.decide(self, request: Request, at: Moment, now: Moment) -> Entry 
   Entry { at, entered: now, event }
 }
 
-fn Titrant.weigh(self, micrograms: Int, microlitres: Int) -> Weighing {
+// Returns the net volume, and what it came from if a blank was run.
+fn subtract_blank(typed_reading: Int, typed_blank: Int?) -> (Microlitres, Blanked?) {
+  reading = Microlitres.of(typed_reading) else fail Refusal.volume_not_positive
+  blank = Blank.of(typed_blank else return (reading, none)) else fail Refusal.blank_negative
+  net = titration.net_volume(reading, blank) else fail Refusal.blank_not_below_reading
+  (net, Blanked { reading, blank })
+}
+
+fn Titrant.weigh(self, micrograms: Int, reading: Int, blank: Int?) -> Weighing {
   claim if succeeds {
-    Int(result.mass) == micrograms and Int(result.volume) == microlitres
+    Int(result.mass) == micrograms and Int(result.volume) == reading - (blank else 0)
   }
 
   mass = Micrograms.of(micrograms) else fail Refusal.mass_not_positive
-  volume = Microlitres.of(microlitres) else fail Refusal.volume_not_positive
+  (volume, blanked) = subtract_blank(reading, blank)
   concentration = titration.concentration(mass, volume, @standard.equivalent_mass)
     else fail Refusal.concentration_out_of_range
-  Weighing { mass, volume, concentration }
+  Weighing { mass, volume, blanked, concentration }
 }
 
 fn Titrant.standardize(self, at: Moment) -> Standardization {

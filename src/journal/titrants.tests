@@ -11,36 +11,57 @@ fn Titrant.log(edit self, at_hour: Int, request: Request) -> Event {
 
 test "a replicate is recorded with its concentration" {
   var titrant = fresh()
-  expect titrant.log(1, :weigh(250_000, 25_000))
-    == :weighed(Weighing { mass: 250_000, volume: 25_000, concentration: 0.1 })
+  expect titrant.log(1, :weigh(250_000, 25_000, none))
+    == :weighed(Weighing { mass: 250_000, volume: 25_000, blanked: none, concentration: 0.1 })
 }
 
 test "a mass or a volume that isn't positive is refused" {
   var titrant = fresh()
   bad = each(0, -1, Int.min_value())
-  expect titrant.log(1, :weigh(bad, 25_000)) fails :mass_not_positive
-  expect titrant.log(1, :weigh(250_000, bad)) fails :volume_not_positive
-  expect titrant.log(1, :weigh(bad, bad)) fails :mass_not_positive
+  expect titrant.log(1, :weigh(bad, 25_000, none)) fails :mass_not_positive
+  expect titrant.log(1, :weigh(250_000, bad, none)) fails :volume_not_positive
+  expect titrant.log(1, :weigh(bad, bad, none)) fails :mass_not_positive
+}
+
+test "a replicate's concentration comes from its net volume" {
+  var titrant = fresh()
+  blank = each(0, 40, Int.max_value() - 25_000)
+  blanked = Blanked { reading: Microlitres(25_000 + blank), blank: Blank(blank) }
+  expect titrant.log(1, :weigh(250_000, 25_000 + blank, blank))
+    == :weighed(Weighing { mass: 250_000, volume: 25_000, blanked, concentration: 0.1 })
+}
+
+test "a replicate's blank is from zero to one less than its reading" {
+  var titrant = fresh()
+  expect titrant.log(1, :weigh(1, 100, each(-1, Int.min_value()))) fails :blank_negative
+  expect titrant.log(
+    1,
+    :weigh(1, 100, each(100, 101, Int.max_value())),
+  ) fails :blank_not_below_reading
+  expect titrant.log(1, :weigh(1, 100, 99)) is :weighed(weighing) and weighing.volume == 1
+
+  // Taking a negative blank from these would leave a volume above zero.
+  expect titrant.log(1, :weigh(1, each(0, -1), -100)) fails :volume_not_positive
 }
 
 test "a concentration that can't be held is refused" {
   var titrant = fresh()
-  expect titrant.log(1, :weigh(1, Int.max_value())) fails :concentration_out_of_range
-  expect titrant.log(1, :weigh(Int.max_value(), 1)) fails :concentration_out_of_range
+  expect titrant.log(1, :weigh(1, Int.max_value(), none)) fails :concentration_out_of_range
+  expect titrant.log(1, :weigh(Int.max_value(), 1, none)) fails :concentration_out_of_range
 }
 
 test "entries go forward in time, and no further than now" {
   var titrant = fresh()
-  _ = titrant.log(5, :weigh(1, 1))
-  _ = titrant.log(5, :weigh(1, 1))
-  expect titrant.log(4, :weigh(1, 1)) fails :before_latest_entry(_)
-  expect titrant.log(1001, :weigh(1, 1)) fails :in_future
-  _ = titrant.log(1000, :weigh(1, 1))
+  _ = titrant.log(5, :weigh(1, 1, none))
+  _ = titrant.log(5, :weigh(1, 1, none))
+  expect titrant.log(4, :weigh(1, 1, none)) fails :before_latest_entry(_)
+  expect titrant.log(1001, :weigh(1, 1, none)) fails :in_future
+  _ = titrant.log(1000, :weigh(1, 1, none))
 }
 
 // Weighs these masses, and standardizes at the same hour.
 fn Titrant.standardize_with(edit self, at_hour: Int, masses: [Int]) -> Standardization {
-  for mass in masses { _ = @log(at_hour, :weigh(mass, 25_000)) }
+  for mass in masses { _ = @log(at_hour, :weigh(mass, 25_000, none)) }
   :standardized(new) = @log(at_hour, :standardize) else panic("that's what was asked for")
   new
 }
@@ -62,7 +83,7 @@ test "each standardization needs three replicates of its own" {
 
 test "the limit is 2% of the mean of those kept, whatever was dropped or voided" {
   var titrant = fresh()
-  _ = titrant.log(1, :weigh(500_000, 25_000))
+  _ = titrant.log(1, :weigh(500_000, 25_000, none))
   _ = titrant.log(1, :void(1, "typo"))
   expect titrant.standardize_with(1, [252_500, 25_000, 247_500, 250_000]).concentration == 0.1
 
@@ -76,7 +97,7 @@ test "the limit is on the mean as it's recorded, after rounding" {
   var titrant = fresh()
 
   // These give 99, 99, 101 and 100 units of the last place, whose mean is 99.75.
-  for mass in [99, 99, 101, 100] { _ = titrant.log(1, :weigh(mass, 1_000_000)) }
+  for mass in [99, 99, 101, 100] { _ = titrant.log(1, :weigh(mass, 1_000_000, none)) }
   expect titrant.standardize_with(1, []).concentration == 0.000001
 }
 
@@ -127,7 +148,7 @@ test "the journal's order places an assay that has a standardization's time" {
 
 test "a voided replicate is left out, and only a waiting one can be voided" {
   var titrant = fresh()
-  _ = titrant.log(1, :weigh(25_000, 25_000))
+  _ = titrant.log(1, :weigh(25_000, 25_000, none))
   expect titrant.log(1, :void(each(0, 2, Int.min_value()), "typo")) fails :not_waiting(_)
   expect titrant.log(1, :void(1, "typo")) == :voided(1, "typo")
   expect titrant.log(1, :void(1, "typo")) fails :not_waiting(1)

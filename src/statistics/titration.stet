@@ -7,6 +7,9 @@ import big { is_rounded_quotient }
 pub type Micrograms = distinct Int where it > 0
 pub type Microlitres = distinct Int where it > 0
 
+// The microlitres of titrant that the water and the indicator use up by themselves.
+pub type Blank = distinct Int where it >= 0
+
 pub type GramsPerMole = Decimal(6)
 pub type MolesPerLitre = Decimal(8)
 
@@ -22,6 +25,12 @@ internal fn divide_rounded(dividend: i128, divisor: i128) -> i128 {
   below = dividend % divisor
   above = divisor - below
   if below > above or (below == above and quotient % 2 == 1) { quotient + 1 } else { quotient }
+}
+
+// Returns the reading less the blank, or none if that would leave nothing.
+pub fn net_volume(reading: Microlitres, blank: Blank) -> Microlitres? {
+  if Int(blank) >= Int(reading) { return none }
+  Microlitres(Int(reading) - Int(blank))
 }
 
 // Whether the exact concentration rounds to between one unit and the most that an Int holds.
