@@ -42,7 +42,7 @@ type Command =
   | weigh(titrant: Label, micrograms: Int, microlitres: Int, Blank, When)  // record a replicate
   | void(titrant: Label, entry: Int, reason: NewLabel, When)  // set a mistaken replicate aside
   | standardize(titrant: Label, When)  // record the mean, and correct assays
-  | assay(titrant: Label, sample: NewLabel, microlitres: Int, When)  // log an assay
+  | assay(titrant: Label, sample: NewLabel, microlitres: Int, Blank, When)  // log an assay
   // retract an assay or a standardization
   | withdraw(titrant: Label, entry: Int, reason: NewLabel, When)
   | list                     // print each titrant's concentration
@@ -89,8 +89,9 @@ spec fn asks_for(command: Command, name: Label, request: Request, at: Moment, no
       name == titrant and request == :withdraw(number, reason) and at == (when.at else now)
     :standardize(titrant, when) =>
       name == titrant and request == :standardize and at == (when.at else now)
-    :assay(titrant, sample, volume, when) =>
-      name == titrant and request == :assay(sample, volume) and at == (when.at else now)
+    :assay(titrant, sample, reading, options, when) => name == titrant
+      and request == :assay(sample, reading, options.blank)
+      and at == (when.at else now)
     :add(_, _) | :list | :results(_) | :audit(_) => false
   }
 }
@@ -163,7 +164,8 @@ fn run(folder: Path, command: Command) -> Text {
       log(folder, name, :weigh(mass, reading, options.blank), when)
     :void(name, number, reason, when) => log(folder, name, :void(number, reason), when)
     :standardize(name, when) => log(folder, name, :standardize, when)
-    :assay(name, sample, volume, when) => log(folder, name, :assay(sample, volume), when)
+    :assay(name, sample, reading, options, when) =>
+      log(folder, name, :assay(sample, reading, options.blank), when)
     :withdraw(name, number, reason, when) => log(folder, name, :withdraw(number, reason), when)
     :list => reports.list(storage.load(folder))
     :results(name) => reports.results(storage.load(folder).titrant(name))

@@ -278,8 +278,57 @@ test "the audit shows each replicate's own reading and blank, if it had one" wit
   })
 }
 
+test "an assay's amount comes from its net volume, and its blank doesn't carry over"
+    with scenarios {
+  with_blanks(() => {
+    at = "--at 2026-12-10T14:00:00Z"
+    assay = ok("assay KOH vinegar-7 2000 --blank 35 {at}")
+    expect assay
+      == "#5 2026-12-10T14:00:00Z assay of vinegar-7: 1965 µL (read 2000, blank 35), 0.10009578 mol/L, 196.688 µmol\n"
+    expect ok("results KOH") == """
+      entry  time                  sample       µL       mol/L     µmol  corrected mol/L  corrected µmol
+      #5     2026-12-10T14:00:00Z  vinegar-7  1965  0.10009578  196.688                -               -
+
+      """
+    expect ok("audit KOH").contains(assay)
+    expect ok("assay KOH wine 2000 {at}")
+      .ends_with("wine: 2000 µL, 0.10009578 mol/L, 200.192 µmol\n")
+    expect ok("assay KOH wine 2000 --blank 0 {at}")
+      .ends_with("wine: 2000 µL (read 2000, blank 0), 0.10009578 mol/L, 200.192 µmol\n")
+  })
+}
+
+test "a standardization and a withdrawal each correct an assay by its net volume" with scenarios {
+  with_blanks(() => {
+    assay = ok("assay KOH vinegar-7 2000 --blank 35 --at 2026-12-10T14:00:00Z")
+
+    // The assay is halfway to #9, and a quarter of the way to #13. Each gives it 0.099 mol/L.
+    for _ in 0..3 {
+      _ = ok("weigh KOH 19994117 1000000 --at 2026-12-10T18:00:00Z")
+    }
+
+    standardization = ok("standardize KOH --at 2026-12-10T18:00:00Z")
+    for _ in 0..3 {
+      _ = ok("weigh KOH 19546554 1000000 --at 2026-12-11T02:00:00Z")
+    }
+
+    _ = ok("standardize KOH --at 2026-12-11T02:00:00Z")
+
+    correction =
+      "  corrected #5 from 0.10009578 mol/L, 196.688 µmol to 0.09900000 mol/L, 194.535 µmol\n"
+    results = """
+      entry  time                  sample       µL       mol/L     µmol  corrected mol/L  corrected µmol
+      #5     2026-12-10T14:00:00Z  vinegar-7  1965  0.10009578  196.688       0.09900000         194.535
+
+      """
+    expect standardization.ends_with(correction) and ok("results KOH") == results
+    expect ok("withdraw KOH 9 damp").ends_with(correction) and ok("results KOH") == results
+    expect ok("audit KOH").contains(assay) and ok("audit KOH").count(correction) == 2
+  })
+}
+
 test "a blank that's negative, too large or not a whole number records nothing" with scenarios {
-  command = "weigh KOH 512300 2000"
+  command = each("weigh KOH 512300 2000", "assay KOH vinegar-7 2000")
   with_blanks(() => {
     before = ok("audit KOH")
     for blank in [-1, Int.min_value()] {

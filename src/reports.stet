@@ -145,8 +145,10 @@ pub fn describe(titrant: Titrant, number: Int) -> Text {
     :voided(replicate, reason) => "voided #{replicate}: {reason}\n"
     :withdrew(withdrawal) => describe_withdrawal(titrant, withdrawal)
     :standardized(standardization) => describe_standardization(titrant, standardization)
-    :assayed(assay) =>
-      "assay of {assay.sample}: {assay.volume} µL, {result(assay.volume, assay.concentration)}\n"
+    :assayed(assay) => {
+      volume = describe_volume(assay.volume, assay.blanked)
+      "assay of {assay.sample}: {volume}, {result(assay.volume, assay.concentration)}\n"
+    }
   }
 
   "#{number} {timestamp(entry.at)} {details}"

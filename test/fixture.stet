@@ -18,7 +18,7 @@ pub fn write_journal(assay_count: Int, replicate_count: Int) {
     enter(edit loaded, 0, :standardize)
 
     // Deciding an assay looks back to the standardization, so the rest are copies of the first.
-    first = loaded.log("NaOH", :assay("sample", 20_000), minute(1), minute(1))
+    first = loaded.log("NaOH", :assay("sample", 20_000, none), minute(1), minute(1))
     for _ in 0..assay_count { save(edit loaded, first) }
 
     // Every hundredth replicate is an outlier.

@@ -247,7 +247,8 @@ fn Model.act(edit self, edit real: Journal, name: Label, minute: Int, action: Ac
     :void_oldest => @void(edit real, name, minute, @waiting.first()?.0 else @entry_count)
     :void(back) => @void(edit real, name, minute, @entry_count - back)
     :assay => {
-      expect (real.try_log(name, minute, :assay("sample", 100)) is none) == @standing.is_empty()
+      expect (real.try_log(name, minute, :assay("sample", 100, none)) is none)
+        == @standing.is_empty()
       used = @standing.last() else return
       @entry_count += 1
       @assays.push(ModelAssay { number: @entry_count, minute, used })

@@ -37,7 +37,12 @@ pub data Weighing {
 }
 
 // `concentration` is the one that was in force when the assay was logged.
-pub data Assay { sample: Label, volume: Microlitres, concentration: Concentration }
+pub data Assay {
+  sample: Label,
+  volume: Microlitres,
+  blanked: Blanked?,
+  concentration: Concentration,
+}
 
 // The concentration that an assay should have used. The assay's own entry stays as it was.
 pub data Correction { assay: Int, concentration: Concentration }

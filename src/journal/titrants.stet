@@ -22,7 +22,7 @@ pub type Titrant { pub readonly standard: Standard, pub readonly entries: List<E
 pub type Request =
   | weigh(mass: Int, reading: Int, blank: Int?)
   | standardize
-  | assay(sample: Label, volume: Int)
+  | assay(sample: Label, reading: Int, blank: Int?)
   | void(replicate: Int, reason: Label)
   | withdraw(entry: Int, reason: Label)
 
@@ -173,7 +173,7 @@ pub spec fn Titrant.allows(self, request: Request, at: Moment, now: Moment) -> B
     :void(number, _) => @is_waiting(number)
     :withdraw(number, _) =>
       @is_standing_assay(number - 1) or @is_standing_standardization(number - 1)
-    :assay(_, volume) => volume > 0 and @current() is not none
+    :assay(_, reading, blank) => 0 <= (blank else 0) < reading and @current() is not none
     :standardize => @waiting_replicates().size >= 3
       and (if @current() is some(previous) { previous.at < at })
       and @kept_replicates_agree()
@@ -218,10 +218,10 @@ pub fn Titrant.decide(self, request: Request, at: Moment, now: Moment) -> Entry 
   claim if succeeds and result.event is :withdrew(withdrawal) { @has_right_effects(withdrawal) }
 
   // An assay has the latest standing standardization's concentration.
-  claim if succeeds and request is :assay(sample, volume) {
+  claim if succeeds and request is :assay(sample, reading, blank) {
     result.event is :assayed(assay)
       and assay.sample == sample
-      and Int(assay.volume) == volume
+      and Int(assay.volume) == reading - (blank else 0)
       and assay.concentration == @current()?.concentration
   }
 
@@ -265,7 +265,7 @@ pub fn Titrant.decide(self, request: Request, at: Moment, now: Moment) -> Entry 
     }
     :withdraw(number, reason) => :withdrew(@withdraw(number, reason))
     :standardize => :standardized(@standardize(at))
-    :assay(sample, volume) => :assayed(@assay(sample, volume))
+    :assay(sample, reading, blank) => :assayed(@assay(sample, reading, blank))
   }
 
   Entry { at, entered: now, event }
@@ -369,8 +369,8 @@ fn Titrant.corrections(self, earlier: Int, later: Int, next: Point) -> List<Corr
   })
 }
 
-fn Titrant.assay(self, sample: Label, microlitres: Int) -> Assay {
-  volume = Microlitres.of(microlitres) else fail Refusal.volume_not_positive
+fn Titrant.assay(self, sample: Label, reading: Int, blank: Int?) -> Assay {
+  (volume, blanked) = subtract_blank(reading, blank)
   current = @current() else fail Refusal.not_standardized
-  Assay { sample, volume, concentration: current.concentration }
+  Assay { sample, volume, blanked, concentration: current.concentration }
 }

@@ -109,25 +109,25 @@ test "two standardizations can't have the same time" {
 
 test "an assay takes the latest concentration, and needs one" {
   var titrant = fresh()
-  expect titrant.log(0, :assay("lot 1", 100)) fails :not_standardized
+  expect titrant.log(0, :assay("lot 1", 100, none)) fails :not_standardized
   _ = titrant.standardize_with(1, [250_000, 250_000, 250_000])
   _ = titrant.standardize_with(2, [500_000, 500_000, 500_000])
-  expect titrant.log(3, :assay("lot 1", each(0, -1))) fails :volume_not_positive
-  expect titrant.log(3, :assay("lot 1", 100))
-    == :assayed(Assay { sample: "lot 1", volume: 100, concentration: 0.2 })
+  expect titrant.log(3, :assay("lot 1", each(0, -1), none)) fails :volume_not_positive
+  expect titrant.log(3, :assay("lot 1", 100, none))
+    == :assayed(Assay { sample: "lot 1", volume: 100, blanked: none, concentration: 0.2 })
 }
 
 test "a standardization corrects only the assays since the previous one" {
   var titrant = fresh()
   expect titrant.standardize_with(0, [250_000, 250_000, 250_000]).corrections.is_empty()
-  _ = titrant.log(1, :assay("a", 100))
-  _ = titrant.log(3, :assay("b", 100))
+  _ = titrant.log(1, :assay("a", 100, none))
+  _ = titrant.log(3, :assay("b", 100, none))
   expect titrant.standardize_with(4, [240_000, 240_000, 240_000]).corrections == [
     Correction { assay: 5, concentration: 0.099 },
     Correction { assay: 6, concentration: 0.097 },
   ]
 
-  _ = titrant.log(5, :assay("c", 100))
+  _ = titrant.log(5, :assay("c", 100, none))
   expect titrant.standardize_with(6, [250_000, 250_000, 250_000]).corrections
     == [Correction { assay: 11, concentration: 0.098 }]
   expect titrant.standardize_with(7, [250_000, 250_000, 250_000]).corrections.is_empty()
@@ -136,12 +136,12 @@ test "a standardization corrects only the assays since the previous one" {
 test "the journal's order places an assay that has a standardization's time" {
   var titrant = fresh()
   _ = titrant.standardize_with(0, [250_000, 250_000, 250_000])
-  _ = titrant.log(0, :assay("just after the first", 100))
-  _ = titrant.log(1, :assay("just before the second", 100))
+  _ = titrant.log(0, :assay("just after the first", 100, none))
+  _ = titrant.log(1, :assay("just before the second", 100, none))
   expect titrant.standardize_with(1, [500_000, 500_000, 500_000]).corrections
     == [Correction { assay: 5, concentration: 0.1 }, Correction { assay: 6, concentration: 0.2 }]
 
-  _ = titrant.log(1, :assay("just after the second", 100))
+  _ = titrant.log(1, :assay("just after the second", 100, none))
   expect titrant.standardize_with(2, [750_000, 750_000, 750_000]).corrections
     == [Correction { assay: 11, concentration: 0.2 }]
 }
