@@ -698,6 +698,11 @@ test "a crash or a failing disk leaves an entry whole or absent" with scenarios 
   with_history(() => check_all_or_nothing(command.arguments, reads: views))
 }
 
+test "a crash leaves an entry with its reading and its blank, or absent" with scenarios {
+  command = "{each(Sample.weigh, :assay).arguments} --blank 35"
+  with_history(() => check_all_or_nothing(command, reads: views))
+}
+
 test "a crash leaves a withdrawal with all of its corrections, or absent" with scenarios {
   withdraw = "withdraw NaOH 9 damp --at 2026-12-06T10:00:00Z"
   with_damp_standard(() => check_all_or_nothing(withdraw, reads: views))
@@ -923,6 +928,18 @@ test "the entries that an earlier build recorded can be withdrawn" with scenario
     expect ok("withdraw NaOH 5 damp {at}").ends_with("#5: damp\n  uncorrected #6, suspect\n")
     expect ok("withdraw NaOH 6 typo {at}") == "#15 2026-12-04T09:00:00Z withdrew #6: typo\n"
     expect ok("audit NaOH").starts_with(before)
+  })
+}
+
+test "a blank can be entered in an earlier build's journal, and changes no earlier entry"
+    with scenarios {
+  scenarios.run(main, autostart: false, () => {
+    for (name, saved) in earlier_journal { write_file("journal/{name}", saved) }
+    before = ok("audit NaOH")
+    expect not before.contains("blank")
+    assay = ok("assay NaOH wine 1035 --blank 35 --at 2026-12-04T09:00:00Z")
+    expect assay.ends_with("wine: 1000 µL (read 1035, blank 35), 0.09964834 mol/L, 99.648 µmol\n")
+    expect ok("audit NaOH").starts_with(before + assay)
   })
 }
 

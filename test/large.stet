@@ -21,6 +21,7 @@ fn main() {
 
   audit = exec.output("{program} audit NaOH", timeout: 1m)
   check(audit.count("2000.000 µmol to 0.09900000 mol/L") == assay_count, "the audit has them too")
+  check(audit.count("(read 20035, blank 35)") == assay_count / 2, "the audit has each blank")
 
   assay = exec.output("{program} assay NaOH last 1000 --at 1970-01-01T00:04:00Z", timeout: 1m)
   check(assay.contains("96.000 µmol"), "the journal can still be added to")

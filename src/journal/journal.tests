@@ -1,7 +1,7 @@
 import bytes
 import statistics/grubbs { Replicate }
 import statistics/titration { MolesPerLitre }
-import ./records { Correction, Event }
+import ./records { Blanked, Correction, Event }
 
 const phthalate = Standard { name: "KHP", equivalent_mass: 204.2212 }
 
@@ -107,16 +107,19 @@ type Minutes = Int where 0 <= it <= 3
 
 type Action =
   | weigh(u8)
+  | weigh_with_blank(size: u8, reading: Volume, blank: Volume)
   | void_oldest
   | void(Back)
   | assay
+  | assay_with_blank(reading: Volume, blank: Volume)
   | withdraw(Back)
   | withdraw_assay(choice: u8)
   | withdraw_standardization(choice: u8)
   | weigh_three_and_standardize(u8, u8, u8)
   | start_over_and_standardize(size: u8, offsets: [u8; 3])  // These are at most 2.55% apart.
 
-type Back = Int where -1 <= it <= 6  // This counts back from the latest entry, of whatever kind.
+type Volume = Int where -2 <= it <= 20  // This is small, so that a blank often equals its reading.
+type Back = Int where -1 <= it <= 6     // This counts back from the latest entry, of whatever kind.
 data Step { name: Name, wait: Minutes, action: Action }
 
 data ModelStandardization { number: Int, minute: Int, mean: Int }
@@ -170,11 +173,45 @@ fn Journal.try_log(edit self, name: Label, minute: Int, request: Request) -> Eve
   @titrant(name).entries.last()?.event
 }
 
-fn Model.weigh(edit self, edit real: Journal, name: Label, minute: Int, mass: Int) {
-  expect (real.try_log(name, minute, :weigh(mass, 1000, none)) is not none) == (mass > 0)
-  if mass == 0 { return }
+fn as_typed(blanked: Blanked?) -> (Int, Int)? {
+  blanked.map(each => (Int(each.reading), Int(each.blank)))
+}
+
+fn Model.weigh(
+  edit self,
+  edit real: Journal,
+  name: Label,
+  minute: Int,
+  mass: Int,
+  reading: Int = 1000,
+  blank: Int? = none,
+) {
+  event = real.try_log(name, minute, :weigh(mass, reading, blank))
+  net = reading - (blank else 0)
+  if mass == 0 or (blank else 0) < 0 or net <= 0 {
+    expect event is none
+    return
+  }
+
+  some(:weighed(weighing)) = event else panic("it should have been accepted")
+  expect Int(weighing.volume) == net
+    and as_typed(weighing.blanked) == blank.map(each => (reading, each))
   @entry_count += 1
-  @waiting.push((@entry_count, nearest(mass * 100_000_000 * 10_000, 2_042_212 * 1000)))
+  @waiting.push((@entry_count, nearest(mass * 100_000_000 * 10_000, 2_042_212 * net)))
+}
+
+fn Model.assay(edit self, edit real: Journal, name: Label, minute: Int, reading: Int, blank: Int?) {
+  event = real.try_log(name, minute, :assay("sample", reading, blank))
+  net = reading - (blank else 0)
+  if @standing.is_empty() or (blank else 0) < 0 or net <= 0 {
+    expect event is none
+    return
+  }
+
+  some(:assayed(assay)) = event else panic("it should have been accepted")
+  expect Int(assay.volume) == net and as_typed(assay.blanked) == blank.map(each => (reading, each))
+  @entry_count += 1
+  @assays.push(ModelAssay { number: @entry_count, minute, used: @standing[@standing.size - 1] })
 }
 
 fn Model.void(edit self, edit real: Journal, name: Label, minute: Int, number: Int) {
@@ -244,15 +281,12 @@ fn Model.withdraw(edit self, edit real: Journal, name: Label, minute: Int, numbe
 fn Model.act(edit self, edit real: Journal, name: Label, minute: Int, action: Action) {
   match action {
     :weigh(size) => @weigh(edit real, name, minute, Int(size) * size)
+    :weigh_with_blank(size, reading, blank) =>
+      @weigh(edit real, name, minute, Int(size) * size, reading, blank)
     :void_oldest => @void(edit real, name, minute, @waiting.first()?.0 else @entry_count)
     :void(back) => @void(edit real, name, minute, @entry_count - back)
-    :assay => {
-      expect (real.try_log(name, minute, :assay("sample", 100, none)) is none)
-        == @standing.is_empty()
-      used = @standing.last() else return
-      @entry_count += 1
-      @assays.push(ModelAssay { number: @entry_count, minute, used })
-    }
+    :assay => @assay(edit real, name, minute, 100, none)
+    :assay_with_blank(reading, blank) => @assay(edit real, name, minute, reading, blank)
     :withdraw(back) => @withdraw(edit real, name, minute, @entry_count - back)
     :withdraw_assay(choice) => if not @assays.is_empty() {
       @withdraw(edit real, name, minute, @assays[Int(choice) % @assays.size].number)
