@@ -2,7 +2,7 @@
 import journal { Journal }
 import time
 import unicode
-import journal/records { Blanked, Correction, Standard, Standardization, Withdrawal }
+import journal/records { Blanked, Correction, Entry, Standard, Standardization, Withdrawal }
 import journal/titrants { Refusal, Titrant }
 import statistics/grubbs { Pass }
 import statistics/titration { Concentration, Microlitres }
@@ -125,6 +125,8 @@ fn result_cells(volume: Microlitres, concentration: Concentration) -> List<Text>
 
 // Returns a titrant's whole history.
 pub fn audit(name: Str, titrant: Titrant) -> Text {
+  claim every number in 1..=titrant.entries.size { result.contains(describe(titrant, number)) }
+
   var text = heading(name, titrant.standard)
   for position, entry in titrant.entries {
     text.add(describe(titrant, position + 1))
@@ -136,6 +138,21 @@ pub fn audit(name: Str, titrant: Titrant) -> Text {
 
 // Returns the lines for the entry with this number.
 pub fn describe(titrant: Titrant, number: Int) -> Text {
+  // A replicate's line and an assay's have the entry's own net volume, reading and blank.
+  claim if titrant.entry(number) is Entry { at, event: :weighed(weighing), .. } {
+    result.bytes
+      == "#{number} {timestamp(at)} replicate: {weighing.mass} µg, ".bytes
+        + volume_text(weighing.volume, weighing.blanked)
+        + ", {weighing.concentration} mol/L\n".bytes
+  }
+
+  claim if titrant.entry(number) is Entry { at, event: :assayed(assay), .. } {
+    result.bytes
+      == "#{number} {timestamp(at)} assay of {assay.sample}: ".bytes
+        + volume_text(assay.volume, assay.blanked)
+        + ", {assay.concentration} mol/L, {micromoles(assay.volume, assay.concentration)} µmol\n".bytes
+  }
+
   entry = titrant.entry(number)
   details = match entry.event {
     :weighed(weighing) => {
@@ -152,6 +169,20 @@ pub fn describe(titrant: Titrant, number: Int) -> Text {
   }
 
   "#{number} {timestamp(entry.at)} {details}"
+}
+
+spec fn volume_text(net: Microlitres, blanked: Blanked?) -> [u8] {
+  signed_decimal(Int(net))
+    + " µL".bytes
+    + if blanked is some(typed) {
+      " (read ".bytes
+        + signed_decimal(Int(typed.reading))
+        + ", blank ".bytes
+        + signed_decimal(Int(typed.blank))
+        + ")".bytes
+    } else {
+      []
+    }
 }
 
 fn describe_volume(net: Microlitres, blanked: Blanked?) -> Text {
@@ -192,6 +223,14 @@ fn describe_pass(pass: Pass) -> Text {
 }
 
 fn describe_correction(titrant: Titrant, correction: Correction) -> Text {
+  // Both amounts come from the assay's net volume.
+  claim titrant.entry(correction.assay).event is :assayed(assay) and {
+    was = "{assay.concentration} mol/L, {micromoles(assay.volume, assay.concentration)} µmol"
+    now =
+      "{correction.concentration} mol/L, {micromoles(assay.volume, correction.concentration)} µmol"
+    result == "  corrected #{correction.assay} from {was} to {now}\n"
+  }
+
   :assayed(assay) = titrant.entry(correction.assay).event else panic("a correction names an assay")
   original = result(assay.volume, assay.concentration)
   corrected = result(assay.volume, correction.concentration)

@@ -187,6 +187,20 @@ spec fn Titrant.kept_replicates_agree(self) -> Bool {
   grubbs.are_within_two_percent(kept, titration.mean(kept.map(each => each.concentration)))
 }
 
+// Whether the reading and the blank are saved as they were typed, and just if a blank was.
+spec fn is_as_typed(blanked: Blanked?, reading: Int, blank: Int?) -> Bool {
+  saved = blanked else return blank is none
+  Int(saved.reading) == reading and blank == Int(saved.blank)
+}
+
+// Whether an auditor who checks an entry's figures finds that they add up, and that the blank
+// neither added titrant nor took all of it.
+spec fn adds_up(net: Microlitres, blanked: Blanked?) -> Bool {
+  if blanked is some(saved) {
+    Int(net) + Int(saved.blank) == Int(saved.reading) and 0 < Int(net) <= Int(saved.reading)
+  }
+}
+
 // Returns the entry for work that was done at `at`, or fails with the reason to refuse it.
 pub fn Titrant.decide(self, request: Request, at: Moment, now: Moment) -> Entry fails Refusal {
   claim succeeds == @allows(request, at, now)
@@ -203,6 +217,7 @@ pub fn Titrant.decide(self, request: Request, at: Moment, now: Moment) -> Entry 
     result.event is :weighed(weighing)
       and Int(weighing.mass) == mass
       and Int(weighing.volume) == reading - (blank else 0)
+      and is_as_typed(weighing.blanked, reading, blank)
       and titration.concentration(weighing.mass, weighing.volume, @standard.equivalent_mass)
         == weighing.concentration
   }
@@ -222,8 +237,12 @@ pub fn Titrant.decide(self, request: Request, at: Moment, now: Moment) -> Entry 
     result.event is :assayed(assay)
       and assay.sample == sample
       and Int(assay.volume) == reading - (blank else 0)
+      and is_as_typed(assay.blanked, reading, blank)
       and assay.concentration == @current()?.concentration
   }
+
+  claim if succeeds and result.event is :weighed(new) { adds_up(new.volume, new.blanked) }
+  claim if succeeds and result.event is :assayed(new) { adds_up(new.volume, new.blanked) }
 
   // A standardization saves Grubbs's test of all the waiting replicates.
   claim if succeeds and request is :standardize {
