@@ -56,6 +56,25 @@ that `--journal` names.
 | 3 | The journal can't be read or written. The message says if the entry may have been recorded |
 | 4 | It's done, but the output was lost |
 
+## Subtracting a blank
+Give `weigh` or `assay` the option `--blank MICROLITRES`, and type the burette's reading as the volume.
+The *net volume* is the reading less the blank. A replicate's concentration comes from it, and so do an
+assay's micromoles, both original and corrected.
+
+```sh
+titrant weigh NaOH 512300 25100 --blank 40 --at 2026-12-10T09:00:00Z
+# ... two more replicates, and a standardization ...
+titrant assay NaOH vinegar-7 2000 --blank 35 --at 2026-12-10T14:00:00Z
+```
+```text
+#1 2026-12-10T09:00:00Z replicate: 512300 µg, 25060 µL (read 25100, blank 40), 0.10010193 mol/L
+#5 2026-12-10T14:00:00Z assay of vinegar-7: 1965 µL (read 2000, blank 35), 0.10009578 mol/L, 196.688 µmol
+```
+
+`audit` has the same lines, and the µL column of `results` has the net volume. A blank never carries
+over, so give it with each entry that needs one. `--blank 0` records that a blank was run and used
+nothing. A blank that's negative, or isn't less than its reading, is refused.
+
 ## Recovering from a bad standardization
 Say that the standard was damp for #12 above. Find its number with `audit`, withdraw it, and
 standardize again from new replicates.
@@ -92,7 +111,8 @@ keeps every earlier entry and correction, and `results` shows what's now in forc
 
 ## What's proved
 **Requests**
-- A replicate with a mass or a volume of zero or less is refused before its concentration is worked out.
+- A replicate with a mass, a reading or a net volume of zero or less is refused before its
+  concentration is worked out.
 - A titrant is added just when no existing name looks like its own. Which names look alike is only tested.
 - The journal accepts a weighing, void, assay, standardization or withdrawal just when its titrant is
   known, its time is in order and not in the future, and it has what NOTES.md says that kind of entry
@@ -100,6 +120,15 @@ keeps every earlier entry and correction, and `results` shows what's now in forc
 - An assay takes the concentration of the latest standing standardization.
 - A replicate's concentration, a standardization's mean and an assay's amount are the exact values,
   rounded once. No whole-number arithmetic overflows.
+
+**Blanks**
+- A new replicate or assay has a blank just when its own command gave one, and saves the reading and the
+  blank as they were given. Its net volume is the one less the other, and is above zero and no more than
+  the reading.
+- A replicate's concentration comes from its net volume. So does an assay's original amount, and each
+  corrected one, in the results and in the line for a correction.
+- The audit has a line for each replicate and assay, with its net volume, and then its reading and its
+  blank if it has them.
 
 **Standardizations**
 - A standardization saves Grubbs's test of all the replicates that were weighed since the previous
@@ -161,7 +190,8 @@ keeps every earlier entry and correction, and `results` shows what's now in forc
 - Which names look alike, on drawn mixes of case, accents, spaces and invisible characters.
 - That only `add` makes a journal, and that one which an earlier build wrote can still be used.
 - Reading the command line and the clock, choosing the folder and the titrant to report on, the
-  layout of tables and times, and everything that's printed other than the results' cells.
+  layout of tables and times, and everything that's printed other than the results' cells and the
+  lines for replicates, assays and corrections. That each correction gets its line is only tested too.
 
 ## What's checked as it runs
 - Each record's bytes are read back into the journal before they're saved.
