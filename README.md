@@ -110,20 +110,25 @@ keeps every earlier entry and correction, and `results` shows what's now in forc
 | `withdrawn` | The assay was withdrawn |
 
 ## What's proved
+Where a rule is about what's printed, the proof covers the text as it's put together. That the
+command then prints that text, for the right entry, is only tested.
+
 **Requests**
 - A replicate with a mass, a reading or a net volume of zero or less is refused before its
   concentration is worked out.
-- A titrant is added just when no existing name looks like its own. Which names look alike is only tested.
-- The journal accepts a weighing, void, assay, standardization or withdrawal just when its titrant is
-  known, its time is in order and not in the future, and it has what NOTES.md says that kind of entry
-  needs. The entry has the titrant, the time and the values that were asked for.
+- The check on a new titrant's name refuses it if it looks like an existing one, and accepts any
+  other. Which names look alike, and that `add` runs this check, are only tested.
+- A weighing, void, assay, standardization or withdrawal is accepted if its titrant is known, its time
+  is in order and not in the future, and it has what NOTES.md says that kind of entry needs. Otherwise
+  it's refused. The entry has the titrant, the time and the values that were asked for.
 - An assay takes the concentration of the latest standing standardization.
-- A replicate's concentration, a standardization's mean and an assay's amount are the exact values,
-  rounded once. No whole-number arithmetic overflows.
+- A replicate's concentration, a standardization's mean and an assay's amount are each worked out
+  exactly and then rounded. Means and amounts start from the rounded concentrations. No whole-number
+  arithmetic overflows.
 
 **Blanks**
-- A new replicate or assay has a blank just when its own command gave one, and saves the reading and the
-  blank as they were given. Its net volume is the one less the other, and is above zero and no more than
+- A new replicate or assay saves the reading and the blank that its own command gave, and has no blank
+  if none was given. Its net volume is the reading less the blank, and is above zero and no more than
   the reading.
 - A replicate's concentration comes from its net volume. So does an assay's original amount, and each
   corrected one, in the results and in the line for a correction.
@@ -131,43 +136,48 @@ keeps every earlier entry and correction, and `results` shows what's now in forc
   blank if it has them.
 
 **Standardizations**
-- A standardization saves Grubbs's test of all the replicates that were weighed since the previous
-  one, withdrawn or not, and weren't voided, once each, and the mean of those that the test kept.
+- A standardization tests every waiting replicate, counting each once, and saves Grubbs's test and the
+  mean of those that it kept. A replicate waits until it's voided or a standardization uses it, and
+  withdrawing that standardization doesn't free it.
 - No new standardization is saved whose kept replicates are more than 2% of its mean apart, so the mean
   is within 2% of each of them. One that's within the limit is never refused for that.
 - Each pass suspects the replicate that's farthest from the mean of those left, or the earlier of
-  two. It's dropped just when its score is above the critical value and more than three are left,
-  so at least three are kept. The first pass that drops nothing is the last. Working out the score
-  and the critical value is only tested.
+  two that are equally far. It's dropped if its score is above the critical value and more than three
+  are left, and otherwise the test ends. So at least three are kept. Working out the score and the
+  critical value is only tested.
 - A standardization corrects each standing assay of its titrant since the previous standing one exactly
   once, and nothing else. Each correction is the interpolation by time, and lies between the two
   concentrations.
 
 **Withdrawals**
-- Withdrawing a standardization lists each standing assay between its standing neighbors once, in
-  order, and nothing else. With a neighbor on both sides, each gets the interpolation between them.
-  Otherwise each is left uncorrected, and is marked suspect just when the standardization that it used
-  is now withdrawn. Withdrawing an assay lists none.
+- Withdrawing a standardization affects each standing assay between the nearest standing
+  standardizations on either side, or as far as the history goes if a side has none. It lists each
+  once, in order, and nothing else.
+- With a standing standardization on both sides, each of those assays gets the interpolation between
+  them. Otherwise each is left uncorrected, and the ones that used a standardization that's now
+  withdrawn are marked suspect.
+- Withdrawing an assay affects no other assay.
 
 **Results**
-- The table of results has one row for each assay, in order, with its original values. Beside them is
-  `withdrawn` if it was, or else the latest correction that was saved for it, unless a withdrawal ended
-  that. With none, it's `suspect` just when the standardization that it used is withdrawn, and otherwise
-  `-`. The proof stops at the text of the cells.
-- If this program decided all of a titrant's entries, then after any order of entries and withdrawals,
-  a standing assay's correction is the interpolation between the nearest standing standardizations on
-  either side of it, and there's none if either is missing. Replay doesn't work the saved figures out
-  again, so this doesn't cover a log that something else wrote.
+- The table of results has one row for each assay, in order, with its original values.
+- A withdrawn assay shows `withdrawn`. Any other shows its latest correction, unless a withdrawal
+  ended that. With no correction, it shows `suspect` if the standardization that it used is withdrawn,
+  and otherwise `-`.
+- After any order of entries and withdrawals, a standing assay's correction is the interpolation
+  between the nearest standing standardizations on either side of it, and there's none if either is
+  missing. Saved figures aren't worked out again when they're read, so this doesn't cover a journal
+  that something else wrote or edited.
 
 **Saving**
-- A record adds one titrant, or one entry at the end of its own titrant's history. It changes no
-  earlier entry and no other titrant.
-- Each new name, standard, sample and reason that's saved has a character that's neither a space nor
-  one that Unicode calls default ignorable.
-- The bytes that a command appends read back as the record that was decided for it. Replaying a
-  record applies it as it was saved, or refuses it.
-- A command takes the folder's exclusive lock before it opens the log for writing, and opens the log
-  before it decides what to record. That it keeps the lock until it's done is only tested.
+- The journal is a log of records. Each adds one titrant, or one entry at the end of its own titrant's
+  history. It changes no earlier entry and no other titrant.
+- No new name, standard, sample or reason is saved that has only spaces and invisible characters, which
+  are those that Unicode calls default ignorable.
+- The bytes that a command appends read back as the record that it meant to save. When the journal is
+  read, a record is used as it was saved, or refused.
+- A command takes an exclusive lock before it opens the log for writing, and opens the log before it
+  decides what to record. That the lock is the journal's own, and is kept until the command is done, is
+  only tested.
 - A command appends at most one record. One that records something only succeeds once the log has
   confirmed it, and one that exits with 1 has appended nothing.
 - The program only writes to the journal by making and locking its folder, opening its log and
@@ -184,7 +194,8 @@ keeps every earlier entry and correction, and `results` shows what's now in forc
 - That every record is replayed into the journal that a command then uses, and that one which is
   refused stops the command.
 - That damage or a lost file is noticed, whichever of the log's two files holds the records. NOTES.md
-  has the cases that can't be told from a crash.
+  has cases that can't be told from a crash. A file whose end was overwritten with zeros can pass
+  unnoticed too, and so can one in which a whole record is repeated.
 - That a withdrawal and its corrections survive a crash together, on the simulated machine, and that
   the audit prints earlier entries and withdrawals as it did before.
 - Which names look alike, on drawn mixes of case, accents, spaces and invisible characters.
