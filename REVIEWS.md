@@ -61,3 +61,67 @@ titrant standardize NaOH --at 2026-12-03T10:00:00Z
 8. **Smaller ones, all in NOTES.md.** The warning about an outlier that was kept to leave three isn't in
    `list` or `results`. `NaОH`, with a Cyrillic О, is added beside `NaOH`. With both files emptied, or
    a mistyped `--journal`, `list` prints an empty table and exits 0.
+
+## 2027-01-07, at 19c09cd
+A second review, of what the first left out. **Two small bugs, both with the journal's folder.** In
+neither does the program itself lose an entry or give a wrong figure. README.md's account of what's
+proved wasn't checked this time.
+
+### What was tried, on the built program
+- About 10,600 runs in which strace failed a real call on a file or killed the command there, with the
+  journal new, clean, torn, moved or short of a file. Each entry was whole or absent, each exit code
+  and message was true to that, and the next command worked.
+- About 2,400 runs stopped by a failed write or a signal, with each file then removed, emptied or
+  zeroed, at once or after more entries. That found bug 1.
+- Three real earlier builds (dae3fc5, f31999a and 32a4f94), reading and writing in turn with this one.
+- A backup taken while the records move, and copies with changed line endings or encoding.
+- About 50 spellings of the folder, which found bug 2. Time zones, leap seconds, forms of the
+  equivalent mass, locales, and closed input, output and error streams.
+- `results` piped into 1,500 withdrawals, writes among six busy readers, a lock that's held, 3,000
+  titrants, and very long or right-to-left text.
+
+Still not tried: a real power cut, a second user account, or a network disk.
+
+### Bugs, worst first
+Both start from the nine-entry journal of the review above.
+
+1. **After a full disk, a journal that loses its records passes for an empty one.** Here a limit on
+   file size stands in for the full disk.
+
+   ```sh
+   (trap '' XFSZ; ulimit -f 0; titrant assay NaOH a 100; titrant assay NaOH a 100)  # each exits with 3
+   titrant list            # still right
+   rm journal/records.0    # or empty it
+   titrant list
+   ```
+
+   - **Right answer:** exit 3, saying that the journal is damaged, as it does without the first line.
+     NOTES.md says of the two files that "Losing the one that holds them is damage". Its exception is
+     for both being lost or emptied, and the user has touched only one.
+   - **What it did:** `list` prints an empty table and exits 0, with no warning. It also makes a new
+     records.0, so the folder looks whole. `audit NaOH` says that there's no such titrant, and
+     `add NaOH …` succeeds and starts the history again. Nobody is told to restore a backup.
+   - It's the same with ENOSPC on each write, or with two commands in a row killed as they write.
+     records.1 then has 0 bytes, and reading doesn't mend it. Once another entry has been recorded,
+     the loss is noticed again.
+2. **A folder whose path ends in `/.` can't be used.** Run `titrant --journal journal/. list`.
+   - **Right answer:** the same table as for `journal`, `journal/` or `journal/./`, which all work.
+     README.md says that the journal is in the folder that `--journal` names.
+   - **What it did:** it exits with 3, and says "(an invalid path, such as one with a name that's empty,
+     . or .., or contains a slash): the path or the operation is invalid". So does `assay`. With
+     `--journal new/.`, `add` makes the folder and then fails in the same way.
+
+### More gaps for the owner, worst first
+1. **A weighing that's entered again counts as a new replicate.** On a new titrant, run
+   `weigh NaOH 512300 25060 --at 2026-12-01T09:00:00Z` three times, and then weigh 508900 µg with
+   24900 µL. `standardize` drops that last one, though it's within 0.03%, and records 0.10010193 mol/L
+   from a single weighing, with no warning. Should a repeat of the same mass, volume and time be refused?
+2. **A right-to-left sample name can reverse its row in `results`.** Log an assay of `חומץ`, and have it
+   corrected. The bytes are right, but laid out by Unicode's rules for such text, the row's last six
+   cells run backward. The corrected amount comes under `sample`, and the original concentration under
+   `µmol`. That was seen with the FriBidi library, and not in a terminal.
+3. **Two equal replicates out of three give the outlier warning, however close the third is.** Weigh
+   510553 µg with 25000, 25000 and 25001 µL. It's what Grubbs's test says, but a warning about 0.004%
+   may teach analysts to pass over a real one.
+4. **One very long sample name widens every row of `results` for good,** even once it's withdrawn. With
+   5,000 assays, a name of 300 characters takes the table from 0.5 MB to 2 MB, and one of 100,000 to 500 MB.
