@@ -897,6 +897,22 @@ test "a journal that has lost its records doesn't pass for an empty one" with sc
   })
 }
 
+test "after a full disk, a journal that has lost its records is still refused" with scenarios {
+  layout = each(Layout.all)
+  with_history_in(layout, () => {
+    power_loss()
+    set_disk_fault(:full)
+    for _ in 0..2 { expect run_command(Sample.assay.arguments).exit_code == 3 }
+    set_disk_fault(:ok)
+    expect contents(layout.spare).is_empty()
+
+    if each(true, false) { remove_file(layout.records) } else { write_file(layout.records, "") }
+    for command in each(["list", Sample.add.arguments], [Sample.add.arguments, "list"]) {
+      expect_damaged(command)
+    }
+  })
+}
+
 test "a crash leaves a standardization whole or absent once the records have moved" with scenarios {
   with_history_in(:moved, () => check_all_or_nothing(Sample.standardize.arguments, reads: views))
 }

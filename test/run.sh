@@ -43,3 +43,17 @@ done 2> err
 expect_exit 0 "$PROGRAM" assay NaOH afterward 1000
 expect_exit 0 "$PROGRAM" audit NaOH
 cat together killed | while IFS= read -r line; do expect_text out "$line"; done
+
+# A limit on file size stands in for a full disk. The two failed writes empty the spare file.
+expect_exit 0 "$PROGRAM" --journal full add NaOH --standard KHP --equivalent-mass 204.2212
+(
+  trap '' XFSZ
+  ulimit -f 0
+  for _ in 1 2; do "$PROGRAM" --journal full weigh NaOH 510553 25000 2> /dev/null || :; done
+)
+[ ! -s full/records.1 ] || { echo 'expected the spare file to be empty'; exit 1; }
+rm full/records.0
+expect_exit 3 "$PROGRAM" --journal full list
+expect_text err damaged
+expect_exit 3 "$PROGRAM" --journal full add NaOH --standard KHP --equivalent-mass 204.2212
+expect_text err damaged
