@@ -959,6 +959,27 @@ test "a blank can be entered in an earlier build's journal, and changes no earli
   })
 }
 
+test "whatever stops a write, losing a file afterward is noticed or costs no entry" with scenarios {
+  scenarios.run(main, autostart: false, () => {
+    for (name, saved) in earlier_journal { write_file("journal/{name}", saved) }
+    before = ok("audit NaOH")
+
+    // With no note that its last record is complete, the log is copied before it's added to.
+    (complete, _) = contents(Layout.as_made.records).cut_bytes("\n1662567103 =1028\n")
+    write_file(Layout.as_made.records, complete)
+    simulate(() => { _ = run_command(Sample.assay.arguments) })
+
+    lost = each(Layout.all).records
+    if each(true, false) { remove_file(lost) } else { write_file(lost, "") }
+    audit = run_command("audit NaOH")
+    if audit.exit_code == 0 {
+      expect audit.stdout.starts_with(before)
+    } else {
+      for command in ["list", Sample.add.arguments, "audit NaOH"] { expect_damaged(command) }
+    }
+  })
+}
+
 // An earlier build wrote these too. They have a standardization from replicates that disagree,
 // names that look alike, and a name, a standard, a sample and a reason that are only U+200B.
 const misleading_journal = embed "samples/misleading/"
