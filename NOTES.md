@@ -18,10 +18,12 @@ There are none.
    recorded without its corrections.
 8. No new standardization is recorded from kept replicates that are more than 2% apart.
 9. A refused command records nothing.
-10. Every journal that could be read before still reads the same. So a new refusal is for new entries
-    alone, and never applies to replaying a record or to finding a titrant.
+10. Every undamaged journal that this program wrote still reads the same. So a new refusal of a request
+    is for new entries alone, and never applies to replaying a record or to finding a titrant.
 11. The audit shows a reading and its blank just as they were entered.
 12. An assay's original amount and each of its corrections use the same net volume.
+13. A journal without the file that held its records is refused, within the limits that README.md gives.
+    A first `add` that fails or is killed leaves a folder that `add` can use.
 
 ## Other rules that a user would notice
 - A titrant's entries are numbered from 1, and their times never go backward. So an assay can't be
@@ -82,6 +84,7 @@ There are none.
   entry isn't shown, and the next command that writes moves its bytes to records.torn and says so.
   That replaces what records.torn held before.
 - The records may be in records.0 or records.1, and move between them, so back up the whole folder.
-  Losing the one that holds them is damage, but a folder in which both are lost or emptied reads as empty.
+- A command that has to make records.started needs permission to write in the folder. If it can't make
+  the file, it exits with 3 and records nothing.
 - A journal that has lost only the other file is mended by the next command, even one that just
   reads. That command needs permission to write, and the file that it makes is private to its user.

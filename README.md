@@ -109,6 +109,25 @@ keeps every earlier entry and correction, and `results` shows what's now in forc
 | `suspect` | It has no correction, and its original value came from a withdrawn standardization |
 | `withdrawn` | The assay was withdrawn |
 
+## If the journal is damaged
+Every command exits with 3, says that the journal is damaged, and records nothing. Restore the whole
+folder from a backup. To start again instead, move the folder away.
+
+**A lost file.** The records are in records.0 or records.1. Removing or emptying the one that holds them
+is damage, even after a full disk or a killed command. The empty file records.started tells that from
+a first `add` that didn't finish. It's made by the first command that tries to write to a journal which
+already has a record, so keep it with the others.
+
+Without records.started, the other file usually gives the loss away. But a folder with nothing in either
+file can't be told from an unfinished first `add`, and reads as empty. That can happen if:
+- records.started is lost too, or the whole folder is.
+- Both files are lost when nothing has been tried since the first `add`.
+- Only earlier builds have written to the journal, and both files are lost, or a failed write had emptied
+  the other one.
+
+A folder that has only an empty records.1 is always refused. If a power cut during the first `add` leaves
+that, remove the folder.
+
 ## What's proved
 Where a rule is about what's printed, the proof covers the text as it's put together. That the
 command then prints that text, for the right entry, is only tested.
@@ -180,8 +199,8 @@ command then prints that text, for the right entry, is only tested.
   only tested.
 - A command appends at most one record. One that records something only succeeds once the log has
   confirmed it, and one that exits with 1 has appended nothing.
-- The program only writes to the journal by making and locking its folder, opening its log and
-  appending. These proofs stop at the calls to the log, which is the library server/wal. Opening
+- The program only writes to the journal by making and locking its folder, creating an empty file,
+  syncing, opening its log and appending. These proofs stop at the calls to the log, which is the library server/wal. Opening
   the log can change its files, as when it sets aside an interrupted write.
 
 ## What's only tested
@@ -193,7 +212,8 @@ command then prints that text, for the right entry, is only tested.
   with 50,000 corrections.
 - That every record is replayed into the journal that a command then uses, and that one which is
   refused stops the command.
-- That damage or a lost file is noticed, whichever of the log's two files holds the records. NOTES.md
+- That damage or a lost file is noticed, whichever of the log's two files holds the records, and that
+  a lost file is noticed after any fault in a write. NOTES.md
   has cases that can't be told from a crash. A file whose end was overwritten with zeros can pass
   unnoticed too, and so can one in which a whole record is repeated.
 - That a withdrawal and its corrections survive a crash together, on the simulated machine, and that

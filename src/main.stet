@@ -21,6 +21,8 @@ claim never uses files except [
   files.read,
   io.make_folders,
   io.lock,
+  io.create_new,
+  io.sync,
   wal.open_blocking,
   wal.BlockingLog.append,
 ]

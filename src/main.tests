@@ -769,12 +769,17 @@ fn with_history_in(layout: Layout, scene: fn()) {
   })
 }
 
-fn expect_unreadable(command: Str, reason: Str) {
-  failed = run_command(command)
-  expect failed.exit_code == 3 and failed.stdout == "" and failed.stderr.contains(reason)
+fn is_unreadable(result: CommandResult, reason: Str) -> Bool {
+  result.exit_code == 3 and result.stdout == "" and result.stderr.contains(reason)
 }
 
-fn expect_damaged(command: Str) { expect_unreadable(command, "damaged") }
+fn is_damaged(result: CommandResult) -> Bool { is_unreadable(result, "damaged") }
+
+fn expect_unreadable(command: Str, reason: Str) {
+  expect is_unreadable(run_command(command), reason)
+}
+
+fn expect_damaged(command: Str) { expect is_damaged(run_command(command)) }
 
 test "a damaged journal is neither shown nor added to" with scenarios {
   layout = each(Layout.all)
@@ -897,19 +902,56 @@ test "a journal that has lost its records doesn't pass for an empty one" with sc
   })
 }
 
+// Removes or empties a file, in a way that a later power cut can't undo.
+fn lose(file: Str) {
+  is_removed = each(true, false)
+  main_host().run_function(() => {
+    path = system.any_path(file)
+    if is_removed { io.remove(path) } else { io.save(path, "") }
+  })
+}
+
 test "after a full disk, a journal that has lost its records is still refused" with scenarios {
   layout = each(Layout.all)
   with_history_in(layout, () => {
+    _ = ok(Sample.weigh.arguments)
     power_loss()
     set_disk_fault(:full)
     for _ in 0..2 { expect run_command(Sample.assay.arguments).exit_code == 3 }
     set_disk_fault(:ok)
     expect contents(layout.spare).is_empty()
 
-    if each(true, false) { remove_file(layout.records) } else { write_file(layout.records, "") }
+    lose(layout.records)
     for command in each(["list", Sample.add.arguments], [Sample.add.arguments, "list"]) {
       expect_damaged(command)
     }
+  })
+}
+
+test "a journal with entries that has lost both files is refused, and left as it is"
+    with scenarios {
+  with_history(() => {
+    for layout in Layout.all { lose(layout.records) }
+    before = main_host().edit_disk(disk => disk.files)
+    for command in Sample.all { expect_damaged(command.arguments) }
+    expect main_host().edit_disk(disk => disk.files) == before
+  })
+}
+
+test "records that are all zeros don't pass for an empty journal" with scenarios {
+  with_history_in(:as_made, () => {
+    write_file(Layout.as_made.records, List.filled(4096, u8(0)))
+    lose(Layout.as_made.spare)
+    for command in each(["list", Sample.add.arguments], [Sample.add.arguments, "list"]) {
+      expect_damaged(command)
+    }
+  })
+}
+
+test "an earlier build's journal that has only an empty spare file is refused" with scenarios {
+  scenarios.run(main, autostart: false, () => {
+    write_file(Layout.as_made.spare, "")
+    for command in Sample.all { expect_damaged(command.arguments) }
   })
 }
 
@@ -969,13 +1011,14 @@ test "whatever stops a write, losing a file afterward is noticed or costs no ent
     write_file(Layout.as_made.records, complete)
     simulate(() => { _ = run_command(Sample.assay.arguments) })
 
-    lost = each(Layout.all).records
-    if each(true, false) { remove_file(lost) } else { write_file(lost, "") }
-    audit = run_command("audit NaOH")
-    if audit.exit_code == 0 {
-      expect audit.stdout.starts_with(before)
-    } else {
-      for command in ["list", Sample.add.arguments, "audit NaOH"] { expect_damaged(command) }
+    lose(each(Layout.all).records)
+
+    // Each command is judged by itself, since a power cut may bring back a copy of the records.
+    for _ in 0..2 {
+      audit = run_command("audit NaOH")
+      expect is_damaged(audit) or (audit.exit_code == 0 and audit.stdout.starts_with(before))
+      added = run_command(add("NaOH"))
+      expect is_damaged(added) or (added.exit_code == 1 and added.stderr.contains("already"))
     }
   })
 }

@@ -1,5 +1,9 @@
 // Keeps the journal in a write-ahead log. The log is itself the data, so it's never checkpointed,
 // and every command replays all of it.
+//
+// The log tells a lost file from a new journal by what its spare file holds, but opening it to
+// write may empty the spare. So before a log with records is opened, an empty marker is made beside
+// it.
 pub module
 
 import bytes
@@ -12,14 +16,14 @@ import server/wal
 const log_name = "records"
 
 // Reads the journal, which takes only permission to read, unless it lacks one of its two files. One
-// that doesn't exist is empty.
+// that was never started is empty.
 pub fn load(folder: Path) -> Journal fails error.Error | io.Error {
   var loaded = Journal()
   if not io.exists(folder) { return loaded }
 
   shared_lock = io.lock("{folder}/", shared: true)
   match file_count(folder) {
-    0 => {}
+    0 => refuse_if_started(folder)
 
     // Either a crash interrupted the making of the log, or it has lost one of its two files. Only
     // opening it tells which, by finishing the job or failing. That writes, so it can't share a
@@ -27,9 +31,9 @@ pub fn load(folder: Path) -> Journal fails error.Error | io.Error {
     1 => {
       _ = take shared_lock
       _lock = io.lock("{folder}/")
-      _ = wal.open_blocking(folder, log_name, saved => replay(edit loaded, saved))
+      _ = open_log(folder, edit loaded)
     }
-    else => wal.read(folder, log_name, saved => replay(edit loaded, saved))
+    else => loaded = read_log(folder)
   }
 
   loaded
@@ -62,10 +66,13 @@ pub fn update<E>(folder: Path, decide: fn(Journal) -> Record fails E) -> Journal
   }
 
   _lock = io.lock("{folder}/")
-  if file_count(folder) == 0 { _ = decide(Journal()) }
+  if file_count(folder) == 0 {
+    refuse_if_started(folder)
+    _ = decide(Journal())
+  }
 
   var loaded = Journal()
-  var log = wal.open_blocking(folder, log_name, saved => replay(edit loaded, saved))
+  var log = open_log(folder, edit loaded)
 
   // Replaying the record first means that one which couldn't be read back is never written.
   saved = bytes.encode(ask(loaded, decide))
@@ -74,10 +81,60 @@ pub fn update<E>(folder: Path, decide: fn(Journal) -> Record fails E) -> Journal
   loaded
 }
 
-// Returns how many of the log's two files are there.
-fn file_count(folder: Path) -> Int {
-  [0, 1].count(index => io.exists("{folder}/{log_name}.{index}"))
+// Replays a log that has both of its files, and changes nothing.
+fn read_log(folder: Path) -> Journal {
+  var loaded = Journal()
+  wal.read(folder, log_name, saved => replay(edit loaded, saved))
+  if loaded.titrants.is_empty() { refuse_if_started(folder) }
+  loaded
 }
+
+// Replays the log into `loaded`, which is empty, and returns it ready for appending.
+fn open_log(folder: Path, edit loaded: Journal) -> wal.BlockingLog {
+  // Opening would make a new log over files like these. It writes one byte to test each file.
+  if [0, 1].all(index => (io.stat(log_file(folder, index))?.size else 0) <= 1) {
+    refuse_if_started(folder)
+  }
+
+  if not io.exists(marker(folder))
+      and file_count(folder) == 2
+      and not read_log(folder).titrants.is_empty() {
+    mark_started(folder)
+  }
+
+  log = wal.open_blocking(folder, log_name, saved => replay(edit loaded, saved))
+  if loaded.titrants.is_empty() { refuse_if_started(folder) }
+  log
+}
+
+fn mark_started(folder: Path) {
+  // A killed `add` may not have synced its record, and the marker mustn't outlast that.
+  for index in 0..2 { io.sync(log_file(folder, index)) }
+
+  // This replaces nothing, and only gives the marker the log's permissions.
+  _ = io.create_new(marker(folder), replacing: log_file(folder, 0))
+  io.sync(folder)
+}
+
+// This is for a folder in which no records were found. It fails if there once were some.
+fn refuse_if_started(folder: Path) {
+  // A journal may have no marker yet. But its first file is made first, so that one was lost.
+  has_only_second = io.exists(log_file(folder, 1)) and not io.exists(log_file(folder, 0))
+  if has_only_second or io.exists(marker(folder)) {
+    fail error.failed(
+      "the journal is damaged: the file that held its records is missing or empty. Restore a backup",
+      :damaged,
+      :app,
+    )
+  }
+}
+
+fn marker(folder: Path) -> Path { "{folder}/{log_name}.started" }
+
+fn log_file(folder: Path, index: Int) -> Path { "{folder}/{log_name}.{index}" }
+
+// Returns how many of the log's two files are there.
+fn file_count(folder: Path) -> Int { [0, 1].count(index => io.exists(log_file(folder, index))) }
 
 spec fn ends_with(loaded: Journal, record: Record) -> Bool {
   if record is :logged(name, entry) {
