@@ -1023,6 +1023,33 @@ test "whatever stops a write, losing a file afterward is noticed or costs no ent
   })
 }
 
+// Returns a log's records, each with the empty line before it. Every record names its titrant.
+fn record_lines(saved: [u8]) -> List<List<u8>> {
+  saved.split('\n').filter(line => line.contains("NaOH")).map(line => concat(["\n", line, "\n"]))
+}
+
+test "a journal in which an entry is repeated is neither shown nor added to" with scenarios {
+  number = each(6, 4)
+  scenarios.run(main, autostart: false, () => {
+    for (name, saved) in earlier_journal { write_file("journal/{name}", saved) }
+    file = Layout.as_made.records
+    line = copy record_lines(contents(file))[number]
+    merged = contents(file).replace(line, concat([line, line]))
+    write_file(file, merged)
+
+    for command in ["list", "audit NaOH"] { expect_damaged(command) }
+    for command in Sample.all { expect_damaged(command.arguments) }
+    expect contents(file) == merged
+  })
+}
+
+test "two assays that were logged alike both stay" with scenarios {
+  with_history(() => {
+    for _ in 0..2 { _ = ok(Sample.assay.arguments) }
+    expect ok("results NaOH").count("2027-01-06T09:00:00Z  wine") == 2
+  })
+}
+
 // An earlier build wrote these too. They have a standardization from replicates that disagree,
 // names that look alike, and a name, a standard, a sample and a reason that are only U+200B.
 const misleading_journal = embed "samples/misleading/"
