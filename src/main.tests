@@ -1043,6 +1043,26 @@ test "a journal in which an entry is repeated is neither shown nor added to" wit
   })
 }
 
+test "any record that's repeated anywhere among the others is damage" with scenarios {
+  layout = each(Layout.all)
+  with_history_in(layout, () => {
+    for command in [Sample.void, :assay, :assay, :standardize, :withdraw] {
+      _ = ok(command.arguments)
+    }
+
+    saved = contents(layout.records)
+    lines = record_lines(saved)
+    expect lines.size == 15
+    for repeated in lines {
+      for previous in lines {
+        write_file(layout.records, saved.replace(previous, concat([previous, repeated])))
+        expect_damaged("audit NaOH")
+        expect_damaged(Sample.add.arguments)
+      }
+    }
+  })
+}
+
 test "two assays that were logged alike both stay" with scenarios {
   with_history(() => {
     for _ in 0..2 { _ = ok(Sample.assay.arguments) }

@@ -18,6 +18,11 @@ pub type Titrant { pub readonly standard: Standard, pub readonly entries: List<E
     every earlier in 0..later { @entries[earlier].at <= @entries[later].at }
   }
 
+  // No entry counts twice.
+  claim every later in 0..@entries.size {
+    every earlier in 0..later { @entries[earlier] != @entries[later] }
+  }
+
 // What an analyst asks to record, before any of it has been checked.
 pub type Request =
   | weigh(mass: Int, reading: Int, blank: Int?)
