@@ -24,6 +24,8 @@ There are none.
 12. An assay's original amount and each of its corrections use the same net volume.
 13. A journal without the file that held its records is refused, within the limits that README.md gives.
     A first `add` that fails or is killed leaves a folder that `add` can use.
+14. A journal with a repeated record is refused, within the limits that README.md gives. Entries that were
+    really logged alike all stay.
 
 ## Other rules that a user would notice
 - A titrant's entries are numbered from 1, and their times never go backward. So an assay can't be
@@ -31,6 +33,8 @@ There are none.
 - Of entries with equal times, the journal's order decides which is before and which is after.
 - An entry that was made while the clock was ahead holds up its titrant until that time comes.
 - `--at` can't be in the future. The audit shows when such an entry was really made.
+- If a new entry would be the same as an earlier one in every way, even the microsecond when it was
+  entered, it's saved as entered in the next free microsecond.
 - A standardization's time is that of its own entry, however old its replicates are, and has to be
   later than the previous standing one's.
 - A standardization uses every replicate since the previous one that isn't voided, and needs three.

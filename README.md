@@ -128,6 +128,14 @@ file can't be told from an unfinished first `add`, and reads as empty. That can 
 A folder that has only an empty records.1 is always refused. If a power cut during the first `add` leaves
 that, remove the folder.
 
+**A repeated record,** as from a bad merge, is damage too. An entry is a repeat if it matches an earlier
+one in everything, including the microsecond when it was entered. So two assays that were logged alike
+both stay, even with the same `--at`. The limits are these:
+- A copy at the very end of the file, after the line with `=` that closes the log, looks like an
+  interrupted write. It isn't counted, and the next command that writes moves it to records.torn.
+- If an earlier build logged two entries alike in the same microsecond, which takes a clock that stood
+  still or was set back, they look like a repeat. This build never saves such a pair.
+
 ## What's proved
 Where a rule is about what's printed, the proof covers the text as it's put together. That the
 command then prints that text, for the right entry, is only tested.
@@ -190,6 +198,8 @@ command then prints that text, for the right entry, is only tested.
 **Saving**
 - The journal is a log of records. Each adds one titrant, or one entry at the end of its own titrant's
   history. It changes no earlier entry and no other titrant.
+- No history has the same entry twice. A record is refused if it repeats a titrant or an entry, and a new
+  entry is never refused as a repeated record. That the refusal is reported as damage is only tested.
 - No new name, standard, sample or reason is saved that has only spaces and invisible characters, which
   are those that Unicode calls default ignorable.
 - The bytes that a command appends read back as the record that it meant to save. When the journal is
@@ -213,9 +223,8 @@ command then prints that text, for the right entry, is only tested.
 - That every record is replayed into the journal that a command then uses, and that one which is
   refused stops the command.
 - That damage or a lost file is noticed, whichever of the log's two files holds the records, and that
-  a lost file is noticed after any fault in a write. NOTES.md
-  has cases that can't be told from a crash. A file whose end was overwritten with zeros can pass
-  unnoticed too, and so can one in which a whole record is repeated.
+  a lost file is noticed after any fault in a write. NOTES.md has cases that can't be told from a
+  crash. A file whose end was overwritten with zeros can pass unnoticed too.
 - That a withdrawal and its corrections survive a crash together, on the simulated machine, and that
   the audit prints earlier entries and withdrawals as it did before.
 - Which names look alike, on drawn mixes of case, accents, spaces and invisible characters.

@@ -855,11 +855,14 @@ test "two reads of a journal that has lost its spare file both succeed" with sce
 
 test "a record that's intact but doesn't fit the journal isn't passed over" with scenarios {
   early = Entry { at: Moment.epoch(), entered: Moment.epoch(), event: :voided(6, "typo") }
-  misfit = each(
-    copy "not a record".bytes,
-    bytes.encode(Record.added("NaOH", Standard { name: "again", equivalent_mass: 1 })),
-    bytes.encode(Record.logged("unknown", early)),
-    bytes.encode(Record.logged("NaOH", early)),
+  again = Standard { name: "again", equivalent_mass: 1 }
+  damaged = "the journal is damaged: a record is repeated or out of place"
+  (misfit, reason) = each(
+    // A later build may have written it.
+    (copy "not a record".bytes, "can't replay its record 11"),
+    (bytes.encode(Record.added("NaOH", again)), damaged),
+    (bytes.encode(Record.logged("unknown", early)), damaged),
+    (bytes.encode(Record.logged("NaOH", early)), damaged),
   )
 
   with_history(() => {
@@ -869,7 +872,6 @@ test "a record that's intact but doesn't fit the journal isn't passed over" with
       wal.ended(log)
     })
 
-    reason = "can't replay its record 11"
     expect_unreadable("list", reason)
     expect_unreadable(Sample.weigh.arguments, reason)
 

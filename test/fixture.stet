@@ -3,7 +3,7 @@ import bytes
 import error
 import journal { Journal }
 import tasks
-import journal/records { Record, Standard }
+import journal/records { Entry, Record, Standard }
 import journal/titrants { Request }
 import server/wal
 
@@ -17,12 +17,13 @@ pub fn write_journal(assay_count: Int, replicate_count: Int) {
     for _ in 0..3 { enter(edit loaded, 0, :weigh(250_000, 25_000, none)) }
     enter(edit loaded, 0, :standardize)
 
-    // Deciding an assay looks back to the standardization, so these two are saved in turn. They
-    // have the same net volume.
-    plain = loaded.log("NaOH", :assay("sample", 20_000, none), minute(1), minute(1))
-    blanked = loaded.log("NaOH", :assay("sample", 20_035, 35), minute(1), minute(1))
+    // Deciding an assay looks back to the standardization, so these two are saved in turn, each
+    // entered a little later. They have the same net volume.
+    plain = loaded.titrant("NaOH").decide(:assay("sample", 20_000, none), minute(1), minute(1))
+    blanked = loaded.titrant("NaOH").decide(:assay("sample", 20_035, 35), minute(1), minute(1))
     for index in 0..assay_count {
-      save(edit loaded, if index % 2 == 0 { plain } else { blanked })
+      assay = if index % 2 == 0 { plain } else { blanked }
+      save(edit loaded, :logged("NaOH", Entry { ..assay, entered: minute(1) + 1ms * index }))
     }
 
     // Every hundredth replicate is an outlier.

@@ -13,12 +13,12 @@ type Trigger = after(Duration) | written_up_to(offset: Int) | output_begins
 
 data Tool { program: Setting }
 
-// All that an auditor can see, apart from when the standardization was entered.
+// All that an auditor can see, apart from when each entry was entered.
 fn Tool.state(self) -> Text {
   list = exec.output("{@program} list", timeout: 1m)
   results = exec.output("{@program} results NaOH", timeout: 1m)
   audit = exec.output("{@program} audit NaOH", timeout: 1m)
-  list + results + audit.cut_text("  entered later").0
+  list + results + audit.lines().filter(line => not line.starts_with("  entered later")).join("\n")
 }
 
 fn Tool.standardize(self) -> Command { "{@program} standardize NaOH --at 1970-01-01T00:04:00Z" }

@@ -64,8 +64,8 @@ pub fn Journal.log(self, name: Label, request: Request, at: Moment, now: Moment)
 pub spec fn Journal.accepts(self, record: Record) -> Bool {
   match record {
     :added(name, _) => not @titrants.has(name)
-    :logged(name, entry) =>
-      @titrants.get(name) is some(titrant) and titrant.entries.all(each => each.at <= entry.at)
+    :logged(name, entry) => @titrants.get(name) is some(titrant)
+      and titrant.entries.all(each => each.at <= entry.at and each != entry)
   }
 }
 

@@ -1,5 +1,5 @@
 // One titrant's history, and the rules that decide what may come next in it. The history is the
-// only state, and everything else is worked out from it. Entries are numbered from 1.
+// only state that's saved, and everything else is worked out from it. Entries are numbered from 1.
 pub module
 
 part corrected, withdrawals, soundness
@@ -13,7 +13,11 @@ import ./records {
   Withdrawal,
 }
 
-pub type Titrant { pub readonly standard: Standard, pub readonly entries: List<Entry> = [] }
+pub type Titrant {
+  pub readonly standard: Standard,
+  pub readonly entries: List<Entry> = [],
+  ties: Set<Entry> = Set(),  // The earlier entries that have the last one's time, to find a repeat.
+}
   claim every later in 0..@entries.size {
     every earlier in 0..later { @entries[earlier].at <= @entries[later].at }
   }
@@ -21,6 +25,12 @@ pub type Titrant { pub readonly standard: Standard, pub readonly entries: List<E
   // No entry counts twice.
   claim every later in 0..@entries.size {
     every earlier in 0..later { @entries[earlier] != @entries[later] }
+  }
+
+  claim every entry: Entry {
+    @ties.has(entry) == any earlier in 0..@entries.size - 1 {
+      @entries[earlier] == entry and entry.at == @entries[@entries.size - 1].at
+    }
   }
 
 // What an analyst asks to record, before any of it has been checked.
@@ -57,14 +67,43 @@ pub fn Titrant.entry(self, number: Int) -> read Entry {
   @entries[number - 1]
 }
 
-// Returns false if the entry is out of order.
+// Returns false if the entry is out of order, or is already there.
 internal fn Titrant.push(edit self, take entry: Entry) -> Bool {
-  claim result == (old @entries).all(earlier => earlier.at <= (old entry).at)
+  claim result
+    == (old @entries).all(earlier => earlier.at <= (old entry).at and earlier != old entry)
   claim @entries == if result { old @entries + [old entry] } else { old @entries }
 
-  if not @can_log_at(entry.at) { return false }
+  if not @can_log_at(entry.at) or @has(entry) { return false }
+  if @entries.last() is some(last) and last.at == entry.at {
+    @ties.add(last)
+  } else if not @ties.is_empty() {
+    @ties = Set()
+  }
+
   @entries.push(entry)
   true
+}
+
+fn Titrant.has(self, entry: Entry) -> Bool {
+  require @can_log_at(entry.at)
+  claim result == @entries.has(entry)
+
+  last = @entries.last() else return false
+  last.at == entry.at and (last == entry or @ties.has(entry))
+}
+
+// Two entries that are alike differ in when they were entered, and that's what tells them from a
+// repeated record. If the clock gave both the same microsecond, this moves the new one to the next.
+fn Titrant.made_distinct(self, take entry: Entry) -> Entry {
+  require @can_log_at(entry.at)
+  claim not @entries.has(result)
+  claim result.at == (old entry).at and result.event == (old entry).event
+  claim result.entered >= (old entry).entered
+  claim if not @entries.has(old entry) { result.entered == (old entry).entered }
+
+  var distinct = entry
+  while @has(distinct) { distinct.entered += 1us }
+  distinct
 }
 
 fn Titrant.can_log_at(self, at: Moment) -> Bool {
@@ -210,7 +249,12 @@ spec fn adds_up(net: Microlitres, blanked: Blanked?) -> Bool {
 pub fn Titrant.decide(self, request: Request, at: Moment, now: Moment) -> Entry fails Refusal {
   claim succeeds == @allows(request, at, now)
   claim if succeeds {
-    result.at == at and result.entered == now and @can_log_at(at)
+    result.at == at and @can_log_at(at) and not @entries.has(result)
+  }
+
+  claim if succeeds {
+    result.entered == now
+      or (result.entered > now and @entries.has(Entry { at, entered: now, event: result.event }))
   }
 
   claim if request is :weigh(mass, reading, blank)
@@ -292,7 +336,7 @@ pub fn Titrant.decide(self, request: Request, at: Moment, now: Moment) -> Entry 
     :assay(sample, reading, blank) => :assayed(@assay(sample, reading, blank))
   }
 
-  Entry { at, entered: now, event }
+  @made_distinct(Entry { at, entered: now, event })
 }
 
 // Returns the net volume, and what it came from if a blank was run.

@@ -117,6 +117,14 @@ test "an assay takes the latest concentration, and needs one" {
     == :assayed(Assay { sample: "lot 1", volume: 100, blanked: none, concentration: 0.2 })
 }
 
+test "assays that are alike all stay, even if the clock stands still, and none can be repeated" {
+  var titrant = fresh()
+  _ = titrant.standardize_with(1, [250_000, 250_100, 250_200])
+  for sample in ["a", "a", "b", "a"] { _ = titrant.log(1, :assay(sample, 100, none)) }
+  expect titrant.entries[4..].map(entry => entry.entered - hour(1000)) == [0us, 1us, 0us, 2us]
+  for entry in copy titrant.entries { expect not titrant.push(entry) }
+}
+
 test "a standardization corrects only the assays since the previous one" {
   var titrant = fresh()
   expect titrant.standardize_with(0, [250_000, 250_000, 250_000]).corrections.is_empty()

@@ -83,8 +83,11 @@ pub fn update<E>(folder: Path, decide: fn(Journal) -> Record fails E) -> Journal
 
 // Replays a log that has both of its files, and changes nothing.
 fn read_log(folder: Path) -> Journal {
-  var loaded = Journal()
-  wal.read(folder, log_name, saved => replay(edit loaded, saved))
+  var loaded = Journal(), has_misfit = false
+  wal.read(folder, log_name, saved => replay_noting(edit loaded, saved, edit has_misfit)) catch e {
+    fail if has_misfit { misfit() } else { e }
+  }
+
   if loaded.titrants.is_empty() { refuse_if_started(folder) }
   loaded
 }
@@ -102,7 +105,15 @@ fn open_log(folder: Path, edit loaded: Journal) -> wal.BlockingLog {
     mark_started(folder)
   }
 
-  log = wal.open_blocking(folder, log_name, saved => replay(edit loaded, saved))
+  var has_misfit = false
+  log = wal.open_blocking(
+    folder,
+    log_name,
+    saved => replay_noting(edit loaded, saved, edit has_misfit),
+  ) catch e {
+    fail if has_misfit { misfit() } else { e }
+  }
+
   if loaded.titrants.is_empty() { refuse_if_started(folder) }
   log
 }
@@ -121,12 +132,14 @@ fn refuse_if_started(folder: Path) {
   // A journal may have no marker yet. But its first file is made first, so that one was lost.
   has_only_second = io.exists(log_file(folder, 1)) and not io.exists(log_file(folder, 0))
   if has_only_second or io.exists(marker(folder)) {
-    fail error.failed(
-      "the journal is damaged: the file that held its records is missing or empty. Restore a backup",
-      :damaged,
-      :app,
-    )
+    fail damaged("the file that held its records is missing or empty")
   }
+}
+
+fn misfit() -> error.Error { damaged("a record is repeated or out of place") }
+
+fn damaged(how: Literal) -> error.Error {
+  error.failed("the journal is damaged: {how}. Restore a backup", :damaged, :app)
 }
 
 fn marker(folder: Path) -> Path { "{folder}/{log_name}.started" }
@@ -145,6 +158,16 @@ spec fn ends_with(loaded: Journal, record: Record) -> Bool {
 // A claim can't name the calls of a closure, but it can name this.
 fn ask<E>(loaded: Journal, decide: fn(Journal) -> Record fails E) -> Record fails E {
   decide(loaded)
+}
+
+// The log blames a later build for any record that's refused. That's only right if it can't be
+// decoded, so this notes one that can.
+fn replay_noting(edit loaded: Journal, saved: [u8], edit has_misfit: Bool) -> Bool {
+  claim replay.calls.size == 1 and replay returned result
+
+  if replay(edit loaded, saved) { return true }
+  has_misfit = bytes.try_decode<Record>(saved) is not none
+  false
 }
 
 fn replay(edit loaded: Journal, saved: [u8]) -> Bool {
