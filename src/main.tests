@@ -1132,3 +1132,25 @@ test "of names that already look alike, a refusal gives the exact one or else th
     expect run_command(add("NAOH")) == looks_like("NaOH")
   })
 }
+
+fn jump_warning(previous: Str, new: Str) -> Text {
+  "titrant: WARNING: {new} mol/L differs by more than 5% from the previous {previous} mol/L. "
+    + "A mistaken standardization can be withdrawn, and a fresh batch needs a name of its own\n"
+}
+
+test "a tenfold jump is recorded with a warning, which the audit doesn't keep" with scenarios {
+  scenarios.run(main, autostart: false, () => {
+    for (name, saved) in earlier_journal { write_file("journal/{name}", saved) }
+    _ = ok("assay NaOH wine 2000 --at 2026-12-04T10:00:00Z")
+    for mass in [511_000, 511_200, 510_900] {
+      _ = ok("weigh NaOH {mass} 2511 --at 2026-12-05T09:00:00Z")
+    }
+
+    before = ok("audit NaOH")
+    result = run_command("standardize NaOH --at 2026-12-05T10:00:00Z")
+    expect result.exit_code == 0 and result.stderr == jump_warning("0.09964834", "0.99655596")
+    expect result.stdout.ends_with(" 1096.204 µmol\n") and not result.stdout.contains("WARNING")
+    expect ok("audit NaOH").starts_with(before + result.stdout)
+    expect not ok("audit NaOH").contains("WARNING")
+  })
+}
