@@ -1154,3 +1154,56 @@ test "a tenfold jump is recorded with a warning, which the audit doesn't keep" w
     expect not ok("audit NaOH").contains("WARNING")
   })
 }
+
+// Standardizes to exactly this many units of 10⁻⁸ mol/L, on a day in December.
+fn standardize_to(units: Int, day: Int) -> CommandResult {
+  at = "--at 2026-12-{day.zero_pad(2)}T09:00:00Z"
+  for portions in 1..=3 {
+    _ = ok("weigh NaOH {units * portions} {1_000_000 * portions} {at}")
+  }
+
+  run_command("standardize NaOH {at}")
+}
+
+test "exactly 5% gets no warning, and one unit more does" with scenarios {
+  (units, stderr) = each(
+    (10_500_000, ""),
+    (9_500_000, ""),
+    (10_500_001, jump_warning("0.10000000", "0.10500001")),
+    (9_499_999, jump_warning("0.10000000", "0.09499999")),
+  )
+
+  with_titrant(() => {
+    expect standardize_to(10_000_000, day: 1).stderr == ""
+    result = standardize_to(units, day: 2)
+    expect result.exit_code == 0 and result.stderr == stderr
+  })
+}
+
+// These are small and close together, so that a change is often near 5%.
+type Units = Int where 36 <= it <= 44
+
+test "a standardization warns just if it's more than 5% from the previous one that stands" (
+  history: [(Units, Bool); 4],
+) with scenarios {
+  with_titrant(() => {
+    var standing: Int? = none
+    for index, (units, is_withdrawn) in history {
+      result = standardize_to(units, day: index + 1)
+      expect result.exit_code == 0
+      expect result.stderr
+        == if standing is some(previous) and not (95 * previous <= 100 * units <= 105 * previous) {
+          jump_warning("0.000000{previous}", "0.000000{units}")
+        } else {
+          ""
+        }
+
+      if is_withdrawn {
+        number = result.stdout.cut(' ').0.trim_prefix("#")
+        _ = ok("withdraw NaOH {number} damp --at 2026-12-0{index + 1}T10:00:00Z")
+      } else {
+        standing = units
+      }
+    }
+  })
+}
