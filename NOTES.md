@@ -44,6 +44,9 @@ There are none.
   Dropped and voided replicates don't count. The refusal lists each replicate that was kept.
 - Within that limit, an outlier among the last three stays in the mean, and the standardization is
   recorded with a warning, which `results` doesn't repeat.
+- The 5% warning is on the rounded concentrations, and exactly 5% gets none. Only `standardize` gives it,
+  so a withdrawal that leaves two neighbors further apart doesn't.
+- A warning on standard error comes after the output, and is given even if that's lost.
 - Only a replicate that's still waiting can be voided, and it stays in the audit with the reason.
 - Any standing assay or standardization can be withdrawn, however old. Any other number exits with 1.
   A withdrawal is a numbered entry, with a reason and a time as a void has, and is final.

@@ -56,6 +56,14 @@ that `--journal` names.
 | 3 | The journal can't be read or written. The message says if the entry may have been recorded |
 | 4 | It's done, but the output was lost |
 
+## Warnings
+These go to standard error, with the word `WARNING`. The entry is still recorded, and the exit code is 0.
+The audit doesn't keep them, so act on one when you see it.
+
+- **A large jump.** `standardize` warns if the new concentration differs from the previous standing one
+  by more than 5% of that one, and gives both. If the standardization is mistaken, withdraw it. A fresh
+  batch needs a name of its own, or the old batch's assays are corrected toward it.
+
 ## Subtracting a blank
 Give `weigh` or `assay` the option `--blank MICROLITRES`, and type the burette's reading as the volume.
 The *net volume* is the reading less the blank. A replicate's concentration comes from it, and so do an
@@ -175,6 +183,8 @@ command then prints that text, for the right entry, is only tested.
 - A standardization corrects each standing assay of its titrant since the previous standing one exactly
   once, and nothing else. Each correction is the interpolation by time, and lies between the two
   concentrations.
+- A new standardization is found to need a warning just if it's more than 5% from the previous standing
+  one, and the warning holds those two concentrations. Its wording and printing are only tested.
 
 **Withdrawals**
 - Withdrawing a standardization affects each standing assay between the nearest standing

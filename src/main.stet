@@ -10,7 +10,7 @@ import storage
 import system
 import unicode
 import journal/records { Label, NewLabel, Record, Standard }
-import journal/titrants { Refusal, Request }
+import journal/titrants { Refusal, Request, Warning }
 import server/wal
 import statistics/grubbs
 import statistics/titration { EquivalentMass }
@@ -79,6 +79,9 @@ table Exit       | code: u8 {
   output_lost    | 4
 }
 
+// What a command that succeeds has to print. The warning is for standard error.
+data Output { text: Text, warning: Warning? = none }
+
 // Whether the command asks to log this request, against this titrant and at this time.
 spec fn asks_for(command: Command, name: Label, request: Request, at: Moment, now: Moment) -> Bool {
   match command {
@@ -116,8 +119,7 @@ spec fn can_be_seen(text: Str) -> Bool {
   not text.chars.all(char => char.is_space() or unicode.is_default_ignorable(char))
 }
 
-// Returns what to print.
-fn run(folder: Path, command: Command) -> Text {
+fn run(folder: Path, command: Command) -> Output {
   // A command saves a record, unless it only reads.
   claim if command is :list | :results(_) | :audit(_) {
     wal.BlockingLog.append never called
@@ -160,7 +162,7 @@ fn run(folder: Path, command: Command) -> Text {
     :add(name, options) => {
       standard = Standard { name: options.standard, equivalent_mass: options.equivalent_mass }
       _ = storage.update(folder, loaded => loaded.add(name, standard))
-      reports.heading(name, standard)
+      Output { text: reports.heading(name, standard) }
     }
     :weigh(name, mass, reading, options, when) =>
       log(folder, name, :weigh(mass, reading, options.blank), when)
@@ -169,13 +171,13 @@ fn run(folder: Path, command: Command) -> Text {
     :assay(name, sample, reading, options, when) =>
       log(folder, name, :assay(sample, reading, options.blank), when)
     :withdraw(name, number, reason, when) => log(folder, name, :withdraw(number, reason), when)
-    :list => reports.list(storage.load(folder))
-    :results(name) => reports.results(storage.load(folder).titrant(name))
-    :audit(name) => reports.audit(name, storage.load(folder).titrant(name))
+    :list => Output { text: reports.list(storage.load(folder)) }
+    :results(name) => Output { text: reports.results(storage.load(folder).titrant(name)) }
+    :audit(name) => Output { text: reports.audit(name, storage.load(folder).titrant(name)) }
   }
 }
 
-fn log(folder: Path, name: Label, request: Request, when: When) -> Text {
+fn log(folder: Path, name: Label, request: Request, when: When) -> Output {
   claim if fails NameError(_) or fails Refusal(_) { wal.BlockingLog.append never called }
 
   updated = storage.update(folder, loaded => {
@@ -185,11 +187,22 @@ fn log(folder: Path, name: Label, request: Request, when: When) -> Text {
   })
 
   titrant = updated.titrant(name)
-  reports.describe(titrant, titrant.entries.size)
+  Output { text: reports.describe(titrant, titrant.entries.size), warning: titrant.warning() }
 }
 
+fn tell(message: Str) { Log.line("titrant: {system.unquoted_line(message)}") }
+
 fn stop(exit: Exit, message: Str) -> u8 {
-  io.report(exit.code, "titrant: {system.unquoted_line(message)}")
+  tell(message)
+  exit.code
+}
+
+fn print(text: Str) -> u8 {
+  io.write_stdout(text) catch e {
+    return stop(:output_lost, "the command was carried out, but its output was lost: {e}")
+  }
+
+  0
 }
 
 fn main() -> u8 {
@@ -225,9 +238,8 @@ fn main() -> u8 {
     }
   }
 
-  io.write_stdout(output) catch e {
-    return stop(:output_lost, "the command was carried out, but its output was lost: {e}")
-  }
-
-  0
+  // The warning comes last, so that a long list of corrections doesn't push it off the screen.
+  code = print(output.text)
+  if output.warning is some(warning) { tell(reports.warn(warning)) }
+  code
 }

@@ -410,7 +410,8 @@ test "each assay keeps the correction from the standardization that followed it"
     _ = ok("assay NaOH b 10 --at 2027-01-02T21:00:00Z")
     _ = ok(weigh_all([240_000, 240_000, 240_000], "2027-01-03T09:00:00Z"))
     _ = ok("assay NaOH c 1000 --at 2027-01-04T09:00:00Z")
-    _ = ok(weigh_all([270_000, 270_000, 270_000], "2027-01-06T09:00:00Z"))
+    expect run_command(weigh_all([270_000, 270_000, 270_000], "2027-01-06T09:00:00Z")).stderr
+      == jump_warning("0.09600000", "0.10800000")
     _ = ok("assay NaOH d 1000 --at 2027-01-06T09:00:00Z")
 
     expect ok("results NaOH") == """
@@ -1118,7 +1119,10 @@ test "each titrant with a misleading name takes new entries under that exact nam
     at = "--at 2026-12-04T09:00:00Z"
     for _ in 0..4 { _ = ok("weigh {name} 250000 25000 {at}") }
     _ = ok("void {name} {if name == "NaOH" { 12 } else { 1 }} spilled {at}")
-    expect ok("standardize {name} {at}").contains("standardized: {concentration} mol/L")
+    result = run_command("standardize {name} {at}")
+    stderr = if name == "NaOH" { jump_warning("0.07000000", concentration) } else { "" }
+    expect result == CommandResult { stdout: result.stdout, stderr }
+    expect result.stdout.contains("standardized: {concentration} mol/L")
     _ = ok("assay {name} wine 1000 {at}")
     expect ok("results {name}").contains("wine    1000  {concentration}")
     _ = ok(Sample.add.arguments)
@@ -1177,6 +1181,17 @@ test "exactly 5% gets no warning, and one unit more does" with scenarios {
     expect standardize_to(10_000_000, day: 1).stderr == ""
     result = standardize_to(units, day: 2)
     expect result.exit_code == 0 and result.stderr == stderr
+  })
+}
+
+test "a warning is given even if the output is lost" with scenarios {
+  with_history(() => {
+    _ = ok(Sample.standardize.arguments)
+    for mass in [500_000, 500_100, 500_200] { _ = ok("weigh NaOH {mass} 25000") }
+    process = start_command("standardize NaOH")
+    process.close_output()
+    expect process.wait_for_exit(1m) == 4
+    expect process.stderr().ends_with(jump_warning("0.09606000", "0.20004000"))
   })
 }
 

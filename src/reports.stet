@@ -3,7 +3,8 @@ import journal { Journal }
 import time
 import unicode
 import journal/records { Blanked, Correction, Entry, Standard, Standardization, Withdrawal }
-import journal/titrants { Refusal, Titrant }
+import journal/titrants { Refusal, Titrant, Warning }
+import statistics/drift
 import statistics/grubbs { Pass }
 import statistics/titration { Concentration, Microlitres }
 
@@ -268,6 +269,13 @@ pub fn explain(refusal: Refusal) -> Text {
     :not_standardized => "the titrant hasn't been standardized yet"
     :in_future => "that time is in the future"
     :before_latest_entry(at) => "that's earlier than the titrant's latest entry, at {timestamp(at)}"
+  }
+}
+
+pub fn warn(warning: Warning) -> Text {
+  match warning {
+    :jumped(previous, new) => "WARNING: {new} mol/L differs by more than {drift.jump_percent}% from the previous {previous} mol/L. "
+      + "A mistaken standardization can be withdrawn, and a fresh batch needs a name of its own"
   }
 }
 

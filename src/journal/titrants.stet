@@ -2,7 +2,7 @@
 // only state that's saved, and everything else is worked out from it. Entries are numbered from 1.
 pub module
 
-part corrected, withdrawals, soundness
+part corrected, withdrawals, warnings, soundness
 
 import big { is_rounded_quotient }
 import statistics/drift { Point }

@@ -4,8 +4,17 @@ pub module
 import big { is_rounded_quotient }
 import ./titration { Concentration, MolesPerLitre }
 
+pub const jump_percent = 5
+
 // What a standardization found, and when.
 pub data Point { at: Moment, concentration: Concentration }
+
+// Whether the change from one standardization to the next is too large to take for drift.
+pub fn is_jump(previous: Concentration, new: Concentration) -> Bool {
+  claim result == not (95 * previous.units <= 100 * new.units <= 105 * previous.units)
+
+  i128((new.units - previous.units).abs()) * 100 > i128(previous.units) * jump_percent
+}
 
 // Whether `found` is the earlier concentration, plus the share of the drift that had passed by
 // `at`.

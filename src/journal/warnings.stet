@@ -1,0 +1,33 @@
+// What an analyst should check about an entry that was just recorded. None of this is saved.
+part of titrants
+
+pub type Warning = jumped(previous: Concentration, new: Concentration)
+
+// Returns the warning for the latest entry, if it needs one.
+pub fn Titrant.warning(self) -> Warning? {
+  claim every previous: Concentration {
+    every new: Concentration {
+      (result == :jumped(previous, new))
+        == (@is_latest_change(previous, new) and drift.is_jump(previous, new))
+    }
+  }
+
+  latest = try @entries.last()
+  match latest.event {
+    :standardized(new) => {
+      previous = @found_at(try @standardization_before(@entries.size - 1)).concentration
+      if not drift.is_jump(previous, new.concentration) { return none }
+      :jumped(previous, new.concentration)
+    }
+    :weighed(_) | :assayed(_) | :voided(_, _) | :withdrew(_) => none
+  }
+}
+
+// Whether the latest entry is a standardization that found `new`, and the nearest standing one
+// before it found `previous`.
+spec fn Titrant.is_latest_change(self, previous: Concentration, new: Concentration) -> Bool {
+  latest = @entries.size - 1
+  @point(latest)?.concentration == new and any earlier in 0..latest {
+    @is_nearest_before(earlier, latest) and @point(earlier)?.concentration == previous
+  }
+}
