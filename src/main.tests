@@ -159,10 +159,14 @@ test "an entry whose output is lost is still recorded" with scenarios {
   })
 }
 
-// Weighs these masses, and returns the command that standardizes at the same time.
-fn weigh_all(masses: [Int], at: Str) -> Text {
-  for mass in masses { _ = ok("weigh NaOH {mass} 25000 --at {at}") }
-  "standardize NaOH --at {at}"
+// Weighs replicates that have these masses for each `volume`, and returns the command that
+// standardizes at the same time. Each is larger than the last, so that none repeats another.
+fn weigh_all(masses: [Int], at: Str, name: Str = "NaOH", volume: Int = 25_000) -> Text {
+  for index, mass in masses {
+    _ = ok("weigh {name} {mass * (index + 1)} {volume * (index + 1)} --at {at}")
+  }
+
+  "standardize {name} --at {at}"
 }
 
 test "a standardization shows each pass of Grubbs's test" with scenarios {
@@ -303,16 +307,8 @@ test "a standardization and a withdrawal each correct an assay by its net volume
     assay = ok("assay KOH vinegar-7 2000 --blank 35 --at 2026-12-10T14:00:00Z")
 
     // The assay is halfway to #9, and a quarter of the way to #13. Each gives it 0.099 mol/L.
-    for _ in 0..3 {
-      _ = ok("weigh KOH 19994117 1000000 --at 2026-12-10T18:00:00Z")
-    }
-
-    standardization = ok("standardize KOH --at 2026-12-10T18:00:00Z")
-    for _ in 0..3 {
-      _ = ok("weigh KOH 19546554 1000000 --at 2026-12-11T02:00:00Z")
-    }
-
-    _ = ok("standardize KOH --at 2026-12-11T02:00:00Z")
+    standardization = ok(weigh_all([19_994_117; 3], "2026-12-10T18:00:00Z", "KOH", 1_000_000))
+    _ = ok(weigh_all([19_546_554; 3], "2026-12-11T02:00:00Z", "KOH", 1_000_000))
 
     correction =
       "  corrected #5 from 0.10009578 mol/L, 196.688 µmol to 0.09900000 mol/L, 194.535 µmol\n"
@@ -380,8 +376,7 @@ test "an audit shows an assay as it was logged, and its correction" with scenari
 test "results show both values, and one titrant's drift doesn't touch another's" with scenarios {
   with_titrant(() => {
     _ = ok("add HCl --standard base --equivalent-mass 50")
-    for _ in 0..3 { _ = ok("weigh HCl 250000 25000 --at 2027-01-01T09:00:00Z") }
-    _ = ok("standardize HCl --at 2027-01-01T09:00:00Z")
+    _ = ok(weigh_all([250_000, 250_000, 250_000], "2027-01-01T09:00:00Z", "HCl"))
     _ = ok("assay HCl soda 500 --at 2027-01-02T09:00:00Z")
 
     _ = ok(weigh_all([250_000, 250_000, 250_000], "2027-01-01T09:00:00Z"))
@@ -510,7 +505,7 @@ test "once the latest is withdrawn, the one before it is used, and no replicate 
     with scenarios {
   with_damp_standard(() => {
     at = "--at 2026-12-05T10:00:00Z"
-    _ = ok("weigh NaOH 250000 25000 {at}")
+    _ = ok("weigh NaOH 125000 12500 {at}")
     expect ok("withdraw NaOH 14 'wrong bottle' {at}")
       == "#16 2026-12-05T10:00:00Z withdrew #14: wrong bottle\n  uncorrected #10\n"
     expect ok("list").ends_with("NaOH     0.10400000  2026-12-03T10:00:00Z  1\n")
@@ -599,8 +594,7 @@ test "an assay whose only standardization is withdrawn stays suspect" with scena
 
       """
     expect ok("results KOH") == suspect
-    for _ in 0..3 { _ = ok("weigh KOH 511000 25110") }
-    _ = ok("standardize KOH")
+    _ = ok(weigh_all([511_000; 3], "2027-01-07T09:00:00Z", "KOH", 25_110))
     expect ok("results KOH") == suspect
   })
 }
@@ -1117,9 +1111,9 @@ test "each titrant with a misleading name takes new entries under that exact nam
 
   with_misleading_journal(() => {
     at = "--at 2026-12-04T09:00:00Z"
-    for _ in 0..4 { _ = ok("weigh {name} 250000 25000 {at}") }
+    standardize = weigh_all([250_000; 4], "2026-12-04T09:00:00Z", name)
     _ = ok("void {name} {if name == "NaOH" { 12 } else { 1 }} spilled {at}")
-    result = run_command("standardize {name} {at}")
+    result = run_command(standardize)
     stderr = if name == "NaOH" { jump_warning("0.07000000", concentration) } else { "" }
     expect result == CommandResult { stdout: result.stdout, stderr }
     expect result.stdout.contains("standardized: {concentration} mol/L")
@@ -1161,12 +1155,7 @@ test "a tenfold jump is recorded with a warning, which the audit doesn't keep" w
 
 // Standardizes to exactly this many units of 10⁻⁸ mol/L, on a day in December.
 fn standardize_to(units: Int, day: Int) -> CommandResult {
-  at = "--at 2026-12-{day.zero_pad(2)}T09:00:00Z"
-  for portions in 1..=3 {
-    _ = ok("weigh NaOH {units * portions} {1_000_000 * portions} {at}")
-  }
-
-  run_command("standardize NaOH {at}")
+  run_command(weigh_all([units; 3], "2026-12-{day.zero_pad(2)}T09:00:00Z", volume: 1_000_000))
 }
 
 test "exactly 5% gets no warning, and one unit more does" with scenarios {

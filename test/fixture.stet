@@ -14,7 +14,7 @@ pub fn write_journal(assay_count: Int, replicate_count: Int) {
   log.disable_checkpoints()
   with wal.Wal = edit log {
     save(edit loaded, loaded.add("NaOH", Standard { name: "acid", equivalent_mass: 100 }))
-    for _ in 0..3 { enter(edit loaded, 0, :weigh(250_000, 25_000, none)) }
+    for portions in 1..=3 { enter(edit loaded, 0, replicate(250_000, portions)) }
     enter(edit loaded, 0, :standardize)
 
     // Deciding an assay looks back to the standardization, so these two are saved in turn, each
@@ -29,13 +29,18 @@ pub fn write_journal(assay_count: Int, replicate_count: Int) {
     // Every hundredth replicate is an outlier.
     for index in 0..replicate_count {
       mass = if index % 100 == 0 { 300_000 + index } else { 240_000 }
-      enter(edit loaded, 4, :weigh(mass, 25_000, none))
+      enter(edit loaded, 4, replicate(mass, portions: index + 1))
     }
 
     (is_synced, _) =
       tasks.race(() => wal.wait_synced(wal.last_seq()), () => wal.run_writer(_ => false, _ => true))
     check(is_synced, "the journal is written")
   }
+}
+
+// A portion has this mass and takes 25,000 µL, so replicates can agree without being repeats.
+fn replicate(mass: Int, portions: Int) -> Request {
+  :weigh(mass * portions, 25_000 * portions, none)
 }
 
 fn minute(count: Int) -> Moment { Moment.epoch() + 1m * count }

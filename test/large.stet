@@ -26,8 +26,8 @@ fn main() {
   assay = exec.output("{program} assay NaOH last 1000 --at 1970-01-01T00:04:00Z", timeout: 1m)
   check(assay.contains("96.000 µmol"), "the journal can still be added to")
 
-  for _ in 0..3 {
-    _ = exec.output("{program} weigh NaOH 240000 25000 --at 1970-01-01T00:08:00Z", timeout: 1m)
+  for (mass, volume) in [(240_000, 25_000), (192_000, 20_000), (288_000, 30_000)] {
+    _ = exec.output("{program} weigh NaOH {mass} {volume} --at 1970-01-01T00:08:00Z", timeout: 1m)
   }
 
   _ = exec.output("{program} standardize NaOH --at 1970-01-01T00:08:00Z", timeout: 1m)

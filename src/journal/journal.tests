@@ -300,8 +300,9 @@ fn Model.act(edit self, edit real: Journal, name: Label, minute: Int, action: Ac
     }
     :start_over_and_standardize(size, offsets) => {
       for (number, _) in copy @waiting { @void(edit real, name, minute, number) }
-      for offset in offsets {
-        @weigh(edit real, name, minute, (Int(size) + 1) * (10_000 + Int(offset)))
+      for index, offset in offsets {
+        mass = (Int(size) + 1) * (10_000 + Int(offset))
+        @weigh(edit real, name, minute, mass * (index + 1), 1000 * (index + 1))
       }
 
       @standardize(edit real, name, minute)

@@ -53,15 +53,20 @@ test "a concentration that can't be held is refused" {
 test "entries go forward in time, and no further than now" {
   var titrant = fresh()
   _ = titrant.log(5, :weigh(1, 1, none))
-  _ = titrant.log(5, :weigh(1, 1, none))
+  _ = titrant.log(5, :weigh(2, 1, none))
   expect titrant.log(4, :weigh(1, 1, none)) fails :before_latest_entry(_)
   expect titrant.log(1001, :weigh(1, 1, none)) fails :in_future
   _ = titrant.log(1000, :weigh(1, 1, none))
 }
 
-// Weighs these masses, and standardizes at the same hour.
+// Weighs replicates that have these masses for each 25,000 µL, and standardizes at the same hour.
+// Each is larger than the last, so that none repeats another.
 fn Titrant.standardize_with(edit self, at_hour: Int, masses: [Int]) -> Standardization {
-  for mass in masses { _ = @log(at_hour, :weigh(mass, 25_000, none)) }
+  for mass in masses {
+    portions = @entries.size + 1
+    _ = @log(at_hour, :weigh(mass * portions, 25_000 * portions, none))
+  }
+
   :standardized(new) = @log(at_hour, :standardize) else panic("that's what was asked for")
   new
 }
@@ -97,7 +102,10 @@ test "the limit is on the mean as it's recorded, after rounding" {
   var titrant = fresh()
 
   // These give 99, 99, 101 and 100 units of the last place, whose mean is 99.75.
-  for mass in [99, 99, 101, 100] { _ = titrant.log(1, :weigh(mass, 1_000_000, none)) }
+  for (mass, volume) in [(99, 1_000_000), (198, 2_000_000), (101, 1_000_000), (100, 1_000_000)] {
+    _ = titrant.log(1, :weigh(mass, volume, none))
+  }
+
   expect titrant.standardize_with(1, []).concentration == 0.000001
 }
 
