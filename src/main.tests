@@ -1211,3 +1211,44 @@ test "a standardization warns just if it's more than 5% from the previous one th
     }
   })
 }
+
+fn repeat_of(number: Int) -> CommandResult {
+  refused("that repeats #{number}, a waiting replicate with the same mass, net volume and time")
+}
+
+fn repeat_warning(number: Int) -> Text {
+  "titrant: WARNING: #{number} is waiting with the same mass and net volume. "
+    + "If this one is a repeat, it can be voided\n"
+}
+
+test "a weighing that's entered again is refused, or gets a warning if its time differs"
+    with scenarios {
+  with_titrant(() => {
+    _ = ok(add("KOH"))
+    first = "weigh KOH 512300 25060 --at 2026-12-01T09:00:00Z"
+    expect ok(first) == "#1 2026-12-01T09:00:00Z replicate: 512300 µg, 25060 µL, 0.10010193 mol/L\n"
+    expect run_command(first) == repeat_of(1)
+
+    at = "--at 2026-12-01T09:10:00Z"
+    expect run_command("weigh KOH 512300 25060 {at}") == CommandResult {
+      stdout: "#2 2026-12-01T09:10:00Z replicate: 512300 µg, 25060 µL, 0.10010193 mol/L\n",
+      stderr: repeat_warning(1),
+    }
+
+    // This one is out of order too, but it's more use to know that it's already there.
+    expect run_command(first) == repeat_of(1)
+
+    blanked = "weigh KOH 512300 25100 --blank 40 {at}"
+    expect run_command(blanked) == repeat_of(2)
+    expect ok("void KOH 2 'the blank is missing' {at}")
+      == "#3 2026-12-01T09:10:00Z voided #2: the blank is missing\n"
+    expect run_command(blanked) == CommandResult {
+      stdout: "#4 2026-12-01T09:10:00Z replicate: 512300 µg, 25060 µL (read 25100, blank 40), 0.10010193 mol/L\n",
+      stderr: repeat_warning(1),
+    }
+
+    expect ok("list").ends_with("KOH      -      never         2\n")
+    expect not ok("audit KOH").contains("WARNING")
+    expect run_command("weigh KOH 512300 25060").stderr == repeat_warning(4)
+  })
+}
