@@ -108,6 +108,7 @@ type Minutes = Int where 0 <= it <= 3
 type Action =
   | weigh(u8)
   | weigh_with_blank(size: u8, reading: Volume, blank: Volume)
+  | weigh_again(choice: u8, blank: Volume?)  // This may be of one that was voided or used.
   | void_oldest
   | void(Back)
   | assay
@@ -122,12 +123,14 @@ type Volume = Int where -2 <= it <= 20  // This is small, so that a blank often 
 type Back = Int where -1 <= it <= 6     // This counts back from the latest entry, of whatever kind.
 data Step { name: Name, wait: Minutes, action: Action }
 
+data ModelWeighing { number: Int, minute: Int, mass: Int, net: Int }
 data ModelStandardization { number: Int, minute: Int, mean: Int }
 data ModelAssay { number: Int, minute: Int, used: ModelStandardization, stands: Bool = true }
 
 // Concentrations are in units of 10⁻⁸ mol/L.
 data Model {
   entry_count: Int = 0,
+  weighings: List<ModelWeighing> = [],
   waiting: List<(Int, Int)> = [],  // Each has its number and its concentration.
   standing: List<ModelStandardization> = [],
   assays: List<ModelAssay> = [],
@@ -188,7 +191,12 @@ fn Model.weigh(
 ) {
   event = real.try_log(name, minute, :weigh(mass, reading, blank))
   net = reading - (blank else 0)
-  if mass == 0 or (blank else 0) < 0 or net <= 0 {
+  alike = @weighings.filter(
+    each => each.mass == mass
+      and each.net == net
+      and @waiting.any(((number, _)) => number == each.number)
+  )
+  if mass == 0 or (blank else 0) < 0 or net <= 0 or alike.any(each => each.minute == minute) {
     expect event is none
     return
   }
@@ -197,6 +205,7 @@ fn Model.weigh(
   expect Int(weighing.volume) == net
     and as_typed(weighing.blanked) == blank.map(each => (reading, each))
   @entry_count += 1
+  @weighings.push(ModelWeighing { number: @entry_count, minute, mass, net })
   @waiting.push((@entry_count, nearest(mass * 100_000_000 * 10_000, 2_042_212 * net)))
 }
 
@@ -283,6 +292,10 @@ fn Model.act(edit self, edit real: Journal, name: Label, minute: Int, action: Ac
     :weigh(size) => @weigh(edit real, name, minute, Int(size) * size)
     :weigh_with_blank(size, reading, blank) =>
       @weigh(edit real, name, minute, Int(size) * size, reading, blank)
+    :weigh_again(choice, blank) => if not @weighings.is_empty() {
+      earlier = @weighings[Int(choice) % @weighings.size]
+      @weigh(edit real, name, minute, earlier.mass, earlier.net + (blank else 0), blank)
+    }
     :void_oldest => @void(edit real, name, minute, @waiting.first()?.0 else @entry_count)
     :void(back) => @void(edit real, name, minute, @entry_count - back)
     :assay => @assay(edit real, name, minute, 100, none)

@@ -160,6 +160,14 @@ spec fn Titrant.is_waiting(self, number: Int) -> Bool {
     and not @is_voided(number, @entries.size)
 }
 
+// Whether this is the number of a waiting replicate with this mass and net volume.
+spec fn Titrant.is_waiting_with(self, number: Int, mass: Int, volume: Int) -> Bool {
+  @is_waiting(number)
+    and @entries[number - 1].event is :weighed(weighing)
+    and Int(weighing.mass) == mass
+    and Int(weighing.volume) == volume
+}
+
 // Returns the replicates that the next standardization will use.
 pub fn Titrant.waiting_replicates(self) -> List<Replicate> {
   claim every replicate in result {
@@ -269,6 +277,15 @@ pub fn Titrant.decide(self, request: Request, at: Moment, now: Moment) -> Entry 
       and is_as_typed(weighing.blanked, reading, blank)
       and titration.concentration(weighing.mass, weighing.volume, @standard.equivalent_mass)
         == weighing.concentration
+  }
+
+  // One weighing never counts as two replicates.
+  claim if succeeds and result.event is :weighed(new) {
+    every position, entry in @entries {
+      if entry.at == result.at {
+        not @is_waiting_with(position + 1, Int(new.mass), Int(new.volume))
+      }
+    }
   }
 
   claim if succeeds and request is :void(number, reason) { result.event == :voided(number, reason) }
