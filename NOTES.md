@@ -26,6 +26,7 @@ There are none.
     A first `add` that fails or is killed leaves a folder that `add` can use.
 14. A journal with a repeated record is refused, within the limits that README.md gives. Entries that were
     really logged alike all stay.
+15. No new replicate has the mass, net volume and time of one that's waiting.
 
 ## Other rules that a user would notice
 - A titrant's entries are numbered from 1, and their times never go backward. So an assay can't be
@@ -44,6 +45,8 @@ There are none.
   Dropped and voided replicates don't count. The refusal lists each replicate that was kept.
 - Within that limit, an outlier among the last three stays in the mean, and the standardization is
   recorded with a warning, which `results` doesn't repeat.
+- A repeated weighing is refused as a repeat, even if its time is out of order too. If an older journal
+  has several that it repeats, the message gives the latest. Those already there count as replicates.
 - The 5% warning is on the rounded concentrations, and exactly 5% gets none. Only `standardize` gives it,
   so a withdrawal that leaves two neighbors further apart doesn't.
 - A warning on standard error comes after the output, and is given even if that's lost.

@@ -63,6 +63,9 @@ The audit doesn't keep them, so act on one when you see it.
 - **A large jump.** `standardize` warns if the new concentration differs from the previous standing one
   by more than 5% of that one, and gives both. If the standardization is mistaken, withdraw it. A fresh
   batch needs a name of its own, or the old batch's assays are corrected toward it.
+- **A possible repeat.** `weigh` warns if a waiting replicate has the same mass and net volume, and gives
+  the number of the latest. If the new one is a repeat, void it. With the same time as well, the weighing
+  is refused instead. Voided and used replicates don't count.
 
 ## Subtracting a blank
 Give `weigh` or `assay` the option `--blank MICROLITRES`, and type the burette's reading as the volume.
@@ -156,6 +159,9 @@ command then prints that text, for the right entry, is only tested.
 - A weighing, void, assay, standardization or withdrawal is accepted if its titrant is known, its time
   is in order and not in the future, and it has what NOTES.md says that kind of entry needs. Otherwise
   it's refused. The entry has the titrant, the time and the values that were asked for.
+- No new replicate has the mass, net volume and time of one that's waiting. One is found to need a
+  warning just if another that's waiting has its mass and net volume, and the warning holds the latest
+  one's number. Its wording and printing are only tested.
 - An assay takes the concentration of the latest standing standardization.
 - A replicate's concentration, a standardization's mean and an assay's amount are each worked out
   exactly and then rounded. Means and amounts start from the rounded concentrations. No whole-number

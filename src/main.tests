@@ -1252,3 +1252,11 @@ test "a weighing that's entered again is refused, or gets a warning if its time 
     expect run_command("weigh KOH 512300 25060").stderr == repeat_warning(4)
   })
 }
+
+test "of two analysts who enter one weighing at once, just one is recorded" with scenarios {
+  with_history(() => {
+    analysts = [start_command(Sample.weigh.arguments), start_command(Sample.weigh.arguments)]
+    expect analysts.filter_map(analyst => analyst.wait_for_exit(1m)).sorted() == [0, 1]
+    expect ok("audit NaOH").count("240400 µg") == 1
+  })
+}

@@ -258,6 +258,8 @@ pub fn explain(refusal: Refusal) -> Text {
     :blank_not_below_reading => "the blank has to be less than the volume that was read"
     :concentration_out_of_range =>
       "that mass and volume give a concentration too small or too large to record"
+    :repeated(number) =>
+      "that repeats #{number}, a waiting replicate with the same mass, net volume and time"
     :not_waiting(number) => "#{number} isn't a replicate that's waiting to be used"
     :not_standing(number) => "#{number} isn't an assay or a standardization that still stands"
     :too_few_replicates(count) => "a standardization needs {grubbs.min_replicates} replicates, and the titrant has {count} waiting"
@@ -276,6 +278,8 @@ pub fn warn(warning: Warning) -> Text {
   match warning {
     :jumped(previous, new) => "WARNING: {new} mol/L differs by more than {drift.jump_percent}% from the previous {previous} mol/L. "
       + "A mistaken standardization can be withdrawn, and a fresh batch needs a name of its own"
+    :like_waiting(number) => "WARNING: #{number} is waiting with the same mass and net volume. "
+      + "If this one is a repeat, it can be voided"
   }
 }
 

@@ -2,6 +2,7 @@ import bytes
 import statistics/grubbs { Replicate }
 import statistics/titration { MolesPerLitre }
 import ./records { Blanked, Correction, Event }
+import ./titrants { Warning }
 
 const phthalate = Standard { name: "KHP", equivalent_mass: 204.2212 }
 
@@ -205,6 +206,7 @@ fn Model.weigh(
   expect Int(weighing.volume) == net
     and as_typed(weighing.blanked) == blank.map(each => (reading, each))
   @entry_count += 1
+  expect real.titrant(name).warning() == alike.last().map(each => Warning.like_waiting(each.number))
   @weighings.push(ModelWeighing { number: @entry_count, minute, mass, net })
   @waiting.push((@entry_count, nearest(mass * 100_000_000 * 10_000, 2_042_212 * net)))
 }

@@ -47,6 +47,7 @@ pub type Refusal =
   | blank_negative
   | blank_not_below_reading
   | concentration_out_of_range
+  | repeated(replicate: Int)
   | not_waiting(replicate: Int)
   | not_standing(entry: Int)
   | too_few_replicates(Int)
@@ -215,6 +216,47 @@ pub fn Titrant.waiting_replicates(self) -> List<Replicate> {
   waiting
 }
 
+// Returns the numbers of the waiting replicates that have this mass and net volume, in order.
+fn Titrant.waiting_with(self, mass: Int, volume: Int) -> List<Int> {
+  claim every number in result { @is_waiting_with(number, mass, volume) }
+  claim every number in 1..=@entries.size {
+    if @is_waiting_with(number, mass, volume) { result.has(number) }
+  }
+
+  claim every later in 0..result.size {
+    every earlier in 0..later { result[earlier] < result[later] }
+  }
+
+  @waiting_replicates().map(replicate => replicate.number).filter(number => {
+    @entry(number).event is :weighed(weighing)
+      and Int(weighing.mass) == mass
+      and Int(weighing.volume) == volume
+  })
+}
+
+spec fn Titrant.is_repeated_by(self, number: Int, mass: Int, volume: Int, at: Moment) -> Bool {
+  @is_waiting_with(number, mass, volume) and @entries[number - 1].at == at
+}
+
+// Returns the number of a waiting replicate that the request would enter again.
+fn Titrant.repeated_by(self, request: Request, at: Moment) -> Int? {
+  claim if request is :weigh(mass, reading, blank) and 0 <= (blank else 0) < reading {
+    if result is some(number) {
+      @is_repeated_by(number, mass, reading - (blank else 0), at)
+    } else {
+      every number in 1..=@entries.size {
+        not @is_repeated_by(number, mass, reading - (blank else 0), at)
+      }
+    }
+  } else {
+    result is none
+  }
+
+  :weigh(mass, reading, blank) = request else return none
+  (volume, _) = subtract_blank(reading, blank) catch _ { return none }
+  @waiting_with(mass, Int(volume)).last_where(number => @entry(number).at == at)
+}
+
 // Whether the request should be accepted.
 pub spec fn Titrant.allows(self, request: Request, at: Moment, now: Moment) -> Bool {
   is_timely = at <= now and @entries.all(entry => entry.at <= at)
@@ -222,6 +264,9 @@ pub spec fn Titrant.allows(self, request: Request, at: Moment, now: Moment) -> B
     :weigh(mass, reading, blank) => mass > 0
       and 0 <= (blank else 0) < reading
       and titration.is_in_range(mass, reading - (blank else 0), @standard.equivalent_mass)
+      and every number in 1..=@entries.size {
+        not @is_repeated_by(number, mass, reading - (blank else 0), at)
+      }
     :void(number, _) => @is_waiting(number)
     :withdraw(number, _) =>
       @is_standing_assay(number - 1) or @is_standing_standardization(number - 1)
@@ -336,6 +381,8 @@ pub fn Titrant.decide(self, request: Request, at: Moment, now: Moment) -> Entry 
   // It corrects the standing assays since the previous standing one, if there is one.
   claim if succeeds and result.event is :standardized(new) { @corrects_since_previous(new, at) }
 
+  // This comes first, so that a weighing that's entered again after later ones is still named.
+  if @repeated_by(request, at) is some(number) { fail Refusal.repeated(number) }
   if at > now { fail Refusal.in_future }
   if not @can_log_at(at) {
     fail Refusal.before_latest_entry(@entries[@entries.size - 1].at)

@@ -44,6 +44,22 @@ test "a replicate's blank is from zero to one less than its reading" {
   expect titrant.log(1, :weigh(1, each(0, -1), -100)) fails :volume_not_positive
 }
 
+test "repeats that a history already holds still count, and a refusal gives the latest" {
+  var titrant = fresh()
+  request = Request.weigh(250_000, 25_000, none)
+  for now in 1..=3 {
+    expect titrant.push(fresh().decide(request, hour(1), hour(now)))
+  }
+
+  expect titrant.log(1, request) fails :repeated(3)
+  expect titrant.log(1, :weigh(250_000, 24_960, -40)) fails :blank_negative
+  expect titrant.standardize_with(1, []).screening.kept.size == 3
+
+  // They've been used now.
+  _ = titrant.log(1, request)
+  expect titrant.warning() is none
+}
+
 test "a concentration that can't be held is refused" {
   var titrant = fresh()
   expect titrant.log(1, :weigh(1, Int.max_value(), none)) fails :concentration_out_of_range

@@ -1,7 +1,9 @@
 // What an analyst should check about an entry that was just recorded. None of this is saved.
 part of titrants
 
-pub type Warning = jumped(previous: Concentration, new: Concentration)
+pub type Warning =
+  | jumped(previous: Concentration, new: Concentration)
+  | like_waiting(replicate: Int)
 
 // Returns the warning for the latest entry, if it needs one.
 pub fn Titrant.warning(self) -> Warning? {
@@ -12,15 +14,33 @@ pub fn Titrant.warning(self) -> Warning? {
     }
   }
 
+  claim every number: Int {
+    (result == :like_waiting(number))
+      == (@is_like_latest(number)
+        and every later in number + 1..@entries.size { not @is_like_latest(later) })
+  }
+
   latest = try @entries.last()
   match latest.event {
+    :weighed(new) => {
+      alike = @waiting_with(Int(new.mass), Int(new.volume))
+      :like_waiting(try alike.last_where(number => number < @entries.size))
+    }
     :standardized(new) => {
       previous = @found_at(try @standardization_before(@entries.size - 1)).concentration
       if not drift.is_jump(previous, new.concentration) { return none }
       :jumped(previous, new.concentration)
     }
-    :weighed(_) | :assayed(_) | :voided(_, _) | :withdrew(_) => none
+    :assayed(_) | :voided(_, _) | :withdrew(_) => none
   }
+}
+
+// Whether the latest entry is a replicate, and this is the number of another that's waiting with
+// its mass and net volume.
+spec fn Titrant.is_like_latest(self, number: Int) -> Bool {
+  number < @entries.size
+    and @entries.last()?.event is some(:weighed(new))
+    and @is_waiting_with(number, Int(new.mass), Int(new.volume))
 }
 
 // Whether the latest entry is a standardization that found `new`, and the nearest standing one
