@@ -1260,3 +1260,20 @@ test "of two analysts who enter one weighing at once, just one is recorded" with
     expect ok("audit NaOH").count("240400 µg") == 1
   })
 }
+
+test "a folder that ends in /. is that folder" with scenarios {
+  scenarios.run(main, autostart: false, () => {
+    added = run_command("--journal new/. {add("NaOH")}")
+    expect added.exit_code == 0
+    expect added.stdout == "NaOH, standardized against KHP at 204.2212 g/mol\n"
+    expect contents("new/records.0").contains("NaOH")
+
+    _ = ok("--journal new weigh NaOH 512300 25060")
+    _ = ok("--journal new/. weigh NaOH 508900 24900")
+    expect ok("--journal new/. list") == """
+      titrant  mol/L  standardized  replicates waiting
+      NaOH     -      never         2
+
+      """
+  })
+}
