@@ -1277,3 +1277,18 @@ test "a folder that ends in /. is that folder" with scenarios {
       """
   })
 }
+
+test "every command reaches the same journal, however its folder is spelled" with scenarios {
+  start = each("", "./", "journal/../")
+  end = each("", "/", "/.") + each("", "/", "/.")
+  with_history(() => {
+    for command in Sample.all {
+      output = ok("--journal {start}journal{end} {command.arguments}")
+      expect (ok("audit HCl") + ok("audit NaOH") + ok("results NaOH")).contains(output)
+    }
+
+    for view in ["list", "audit NaOH"] {
+      expect ok("--journal {start}journal{end} {view}") == ok(view)
+    }
+  })
+}
