@@ -190,6 +190,15 @@ fn log(folder: Path, name: Label, request: Request, when: When) -> Output {
   Output { text: reports.describe(titrant, titrant.entries.size), warning: titrant.warning() }
 }
 
+fn journal_folder(option: cli.File?) -> Path {
+  given = option else return "journal"
+  if not given.text().ends_with("/.") { return given.path() }
+
+  // Nothing can be joined to a Path that ends in /., so the slash is added before it becomes one.
+  with_slash: Setting = "{given.setting()}/"
+  "{with_slash}"
+}
+
 fn tell(message: Str) { Log.line("titrant: {system.unquoted_line(message)}") }
 
 fn stop(exit: Exit, message: Str) -> u8 {
@@ -222,8 +231,7 @@ fn main() -> u8 {
   claim if result == Exit.refused.code { wal.BlockingLog.append never called }
 
   options = cli.read<Options>("titrant") catch e { return cli.report(e) }
-  folder: Path = options.journal?.path() else "journal"
-  output = run(folder, options.command) catch e {
+  output = run(journal_folder(options.journal), options.command) catch e {
     return match e {
       NameError(:taken(name)) => stop(:refused, "there's already a titrant named {name}")
       NameError(:looks_like(name)) =>
