@@ -127,6 +127,9 @@ fn run(folder: Path, command: Command) -> Output {
     if succeeds { wal.BlockingLog.append returned _ }
   }
 
+  claim wal.BlockingLog.append.calls.size <= 1
+  claim if fails NameError(_) or fails Refusal(_) { wal.BlockingLog.append never called }
+
   // That record is the journal's answer to what the command asked for.
   claim before wal.BlockingLog.append(_, appended) {
     if command is :add(name, options) {
