@@ -127,7 +127,7 @@ folder from a backup. To start again instead, move the folder away.
 **A lost file.** The records are in records.0 or records.1. Removing or emptying the one that holds them
 is damage, even after a full disk or a killed command. The empty file records.started tells that from
 a first `add` that didn't finish. It's made by the first command that tries to write to a journal which
-already has a record, so keep it with the others.
+already has a record and both files, so keep it with them.
 
 Without records.started, the other file usually gives the loss away. But a folder with nothing in either
 file can't be told from an unfinished first `add`, and reads as empty. That can happen if:
@@ -244,6 +244,8 @@ command then prints that text, for the right entry, is only tested.
 - That a withdrawal and its corrections survive a crash together, on the simulated machine, and that
   the audit prints earlier entries and withdrawals as it did before.
 - Which names look alike, on drawn mixes of case, accents, spaces and invisible characters.
+- That a repeated record is reported as damage, for each record in each place among the others, and that
+  assays which were logged alike both stay.
 - That only `add` makes a journal, and that one which an earlier build wrote can still be used.
 - Reading the command line and the clock, choosing the folder and the titrant to report on, the
   layout of tables and times, and everything that's printed other than the results' cells and the
@@ -265,4 +267,5 @@ command then prints that text, for the right entry, is only tested.
 | src/main.stet, src/reports.stet | The command and its output |
 
 Every command replays the whole journal. With 200,000 entries, one takes about 0.1 s, and
-printing them all takes about 0.3 s and 120 MB.
+printing them all takes about 0.3 s and 120 MB. If they all have the same time, looking for a repeat
+adds about 0.05 s.
