@@ -136,8 +136,8 @@ file can't be told from an unfinished first `add`, and reads as empty. That can 
 - Only earlier builds have written to the journal, and both files are lost, or a failed write had emptied
   the other one.
 
-A folder that has only an empty records.1 is always refused. If a power cut during the first `add` leaves
-that, remove the folder.
+A folder that has only an empty records.1 is always refused. A power cut during an earlier build's first
+`add` could leave that, and then the folder has to be removed.
 
 **A repeated record,** as from a bad merge, is damage too. An entry is a repeat if it matches an earlier
 one in everything, including the microsecond when it was entered. So two assays that were logged alike
@@ -225,7 +225,7 @@ command then prints that text, for the right entry, is only tested.
   only tested.
 - A command appends at most one record. One that records something only succeeds once the log has
   confirmed it, and one that exits with 1 has appended nothing.
-- The program only writes to the journal by making and locking its folder, creating an empty file,
+- The program only writes to the journal by making and locking its folder, creating empty files,
   syncing, opening its log and appending. These proofs stop at the calls to the log, which is the library server/wal. Opening
   the log can change its files, as when it sets aside an interrupted write.
 

@@ -21,7 +21,8 @@ claim never uses files except [
   files.read,
   io.make_folders,
   io.lock,
-  io.create_new,
+  io.Folder.open_to_edit,
+  io.Folder.open_to_write,
   io.sync,
   wal.open_blocking,
   wal.BlockingLog.append,

@@ -715,6 +715,14 @@ test "a crash while the journal is being made leaves it usable" with scenarios {
   })
 }
 
+test "a power cut can't leave a new journal looking as if it had lost its first file"
+    with scenarios {
+  scenarios.run(main, autostart: false, () => {
+    faults = "crash(Disk.lock, 1), oppositely_torn_power_loss(crash, 1), order(171388354)"
+    check_all_or_nothing(Sample.add.arguments, reads: ["list"], replay: faults)
+  })
+}
+
 test "two commands at once act as if one ran after the other" (first: Sample, second: Sample)
     with scenarios {
   with_history(() => check_concurrent(first.arguments, second.arguments, reads: views))

@@ -14,6 +14,7 @@ import journal/records { Record }
 import server/wal
 
 const log_name = "records"
+const marker_name = "records.started"
 
 // Reads the journal, which takes only permission to read, unless it lacks one of its two files. One
 // that was never started is empty.
@@ -97,6 +98,9 @@ fn open_log(folder: Path, edit loaded: Journal) -> wal.BlockingLog {
   // Opening would make a new log over files like these. It writes one byte to test each file.
   if [0, 1].all(index => (io.stat(log_file(folder, index))?.size else 0) <= 1) {
     refuse_if_started(folder)
+
+    // The log makes its files together, so a power cut could otherwise keep just the second.
+    make_file(folder, "{log_name}.0")
   }
 
   if not io.exists(marker(folder))
@@ -121,10 +125,12 @@ fn open_log(folder: Path, edit loaded: Journal) -> wal.BlockingLog {
 fn mark_started(folder: Path) {
   // A killed `add` may not have synced its record, and the marker mustn't outlast that.
   for index in 0..2 { io.sync(log_file(folder, index)) }
+  make_file(folder, marker_name)
+}
 
-  // This replaces nothing, and only gives the marker the log's permissions.
-  _ = io.create_new(marker(folder), replacing: log_file(folder, 0))
-  io.sync(folder)
+// Makes an empty file if there's none, private as the log's are, and syncs its name.
+fn make_file(folder: Path, name: Str) {
+  _ = io.Folder.open_to_edit(folder).open_to_write(name, mode: 0o600)
 }
 
 // This is for a folder in which no records were found. It fails if there once were some.
@@ -142,7 +148,7 @@ fn damaged(how: Literal) -> error.Error {
   error.failed("the journal is damaged: {how}. Restore a backup", :damaged, :app)
 }
 
-fn marker(folder: Path) -> Path { "{folder}/{log_name}.started" }
+fn marker(folder: Path) -> Path { "{folder}/{marker_name}" }
 
 fn log_file(folder: Path, index: Int) -> Path { "{folder}/{log_name}.{index}" }
 
