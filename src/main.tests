@@ -470,6 +470,36 @@ test "a withdrawn assay keeps its row, and is never corrected again" with scenar
   })
 }
 
+test "a day's work with an offset, a spared outlier, a tie in rounding and a withdrawal"
+    with scenarios {
+  with_titrant(() => {
+    expect ok("add HCl --standard 'sodium carbonate' --equivalent-mass 52.9940")
+      == "HCl, standardized against sodium carbonate at 52.994 g/mol\n"
+    expect ok("weigh HCl 132485 25000 --at 2026-12-14T10:00:00+01:00")
+      == "#1 2026-12-14T09:00:00Z replicate: 132485 µg, 25000 µL, 0.10000000 mol/L\n"
+    expect ok("weigh HCl 105988 20000 --at 2026-12-14T09:10:00Z")
+      == "#2 2026-12-14T09:10:00Z replicate: 105988 µg, 20000 µL, 0.10000000 mol/L\n"
+    expect ok("weigh HCl 132500 25000 --at 2026-12-14T09:20:00Z")
+      == "#3 2026-12-14T09:20:00Z replicate: 132500 µg, 25000 µL, 0.10001132 mol/L\n"
+    expect ok("standardize HCl --at 2026-12-14T09:30:00Z") == """
+      #4 2026-12-14T09:30:00Z standardized: 0.10000377 mol/L, the mean of #1 #2 #3
+        Grubbs's test of 3: G = 1.154701 for #3, critical 1.154305, WARNING: an outlier, but kept to leave three
+
+      """
+
+    // The exact amount is 5000.1885 µmol.
+    expect ok("assay HCl 'soda ash 3' 50000 --at 2026-12-14T09:30:00Z")
+      == "#5 2026-12-14T09:30:00Z assay of soda ash 3: 50000 µL, 0.10000377 mol/L, 5000.188 µmol\n"
+    expect ok("withdraw HCl 5 'the end point was overshot' --at 2026-12-14T11:00:00Z")
+      == "#6 2026-12-14T11:00:00Z withdrew #5: the end point was overshot\n"
+    expect ok("results HCl") == """
+      entry  time                  sample         µL       mol/L      µmol  corrected mol/L  corrected µmol
+      #5     2026-12-14T09:30:00Z  soda ash 3  50000  0.10000377  5000.188        withdrawn       withdrawn
+
+      """
+  })
+}
+
 // The ticket's history: #4, #9 and #14 are standardizations, and #5 and #10 are assays.
 fn with_damp_standard(scene: fn()) {
   with_titrant(() => {
