@@ -128,7 +128,7 @@ type Vacancy = no_folder | empty_folder | other_files
 
 test "where there's no journal, only adding a titrant changes the disk" with scenarios {
   command = each(
-    Sample.all.filter(sample => sample != :add).map(sample => copy sample.arguments)
+    Example.all.filter(example => example != :add).map(example => copy example.arguments)
       + ["list", "audit NaOH"]
   )
   scenarios.run(main, autostart: false, () => {
@@ -146,7 +146,7 @@ test "a refused entry doesn't hide that a lost journal is being started again" w
   with_titrant(() => {
     for layout in Layout.all { remove_file(layout.records) }
     expect run_command("weigh NaOH 1 1") == refused("the journal has no titrant named NaOH")
-    expect run_command(Sample.add.arguments).stderr.contains("a new empty one was created")
+    expect run_command(Example.add.arguments).stderr.contains("a new empty one was created")
   })
 }
 
@@ -159,27 +159,33 @@ test "an entry whose output is lost is still recorded" with scenarios {
   })
 }
 
-// Weighs replicates that have these masses for each `volume`, and returns the command that
-// standardizes at the same time. Each is larger than the last, so that none repeats another.
-fn weigh_all(masses: [Int], at: Str, name: Str = "NaOH", volume: Int = 25_000) -> Text {
+// Weighs replicates that have these masses for each `volume`. Each is larger than the last, so that
+// none repeats another.
+fn weigh_all(masses: [Int], at: Str, name: Str = "NaOH", volume: Int = 25_000) {
   for index, mass in masses {
     _ = ok("weigh {name} {mass * (index + 1)} {volume * (index + 1)} --at {at}")
   }
+}
 
-  "standardize {name} --at {at}"
+// Weighs the replicates and standardizes at the same time, and returns what that printed.
+fn standardize_from(masses: [Int], at: Str, name: Str = "NaOH", volume: Int = 25_000) -> Text {
+  weigh_all(masses, at, name, volume)
+  ok("standardize {name} --at {at}")
 }
 
 test "a standardization shows each pass of Grubbs's test" with scenarios {
   with_titrant(() => {
-    expect ok(weigh_all([250_000, 260_000, 250_250, 250_500], "2027-01-04T09:00:00Z")) == """
+    expect standardize_from([250_000, 260_000, 250_250, 250_500], "2027-01-04T09:00:00Z") == """
       #5 2027-01-04T09:00:00Z standardized: 0.10010000 mol/L, the mean of #1 #3 #4
         Grubbs's test of 4: G = 1.498687 for #2, critical 1.481250, dropped
         Grubbs's test of 3: G = 1.000000 for #1, critical 1.154305, no outlier
 
       """
-    expect run_command(weigh_all([250_000, 250_000], "2027-01-04T09:00:00Z"))
+    weigh_all([250_000, 250_000], "2027-01-04T09:00:00Z")
+    expect run_command("standardize NaOH --at 2027-01-04T09:00:00Z")
       == refused("a standardization needs 3 replicates, and the titrant has 2 waiting")
-    expect run_command(weigh_all([253_000], "2027-01-04T09:00:00Z"))
+    weigh_all([253_000], "2027-01-04T09:00:00Z")
+    expect run_command("standardize NaOH --at 2027-01-04T09:00:00Z")
       == refused("a standardization has to be later than the previous one")
     expect ok("standardize NaOH --at 2027-01-05T09:00:00Z") == """
       #9 2027-01-05T09:00:00Z standardized: 0.10040000 mol/L, the mean of #6 #7 #8
@@ -230,20 +236,21 @@ test "two slips that hide each other are refused, until they're voided" with sce
 
 test "replicates may be exactly 2% apart, and no more" with scenarios {
   with_titrant(() => {
-    expect ok(weigh_all([247_500, 250_000, 252_500], "2027-01-04T09:00:00Z"))
+    expect standardize_from([247_500, 250_000, 252_500], "2027-01-04T09:00:00Z")
       .contains("standardized: 0.10000000 mol/L")
-    expect run_command(weigh_all([247_499, 250_000, 252_500], "2027-01-05T09:00:00Z"))
+    weigh_all([247_499, 250_000, 252_500], "2027-01-05T09:00:00Z")
+    expect run_command("standardize NaOH --at 2027-01-05T09:00:00Z")
       == disagreement("#5 0.09899960 mol/L, #6 0.10000000 mol/L, #7 0.10100000 mol/L")
   })
 }
 
 test "replicates that disagree correct nothing, and even a dropped one still waits" with scenarios {
   with_titrant(() => {
-    _ = ok(weigh_all([250_000, 250_000, 250_000], "2027-01-01T09:00:00Z"))
+    _ = standardize_from([250_000, 250_000, 250_000], "2027-01-01T09:00:00Z")
     _ = ok("assay NaOH vinegar 20000 --at 2027-01-02T09:00:00Z")
-    standardize = weigh_all([240_000, 2_500_000, 250_000, 260_000], "2027-01-05T09:00:00Z")
+    weigh_all([240_000, 2_500_000, 250_000, 260_000], "2027-01-05T09:00:00Z")
     before = ok("audit NaOH") + ok("results NaOH")
-    expect run_command(standardize)
+    expect run_command("standardize NaOH --at 2027-01-05T09:00:00Z")
       == disagreement("#6 0.09600000 mol/L, #8 0.10000000 mol/L, #9 0.10400000 mol/L")
     expect ok("audit NaOH") + ok("results NaOH") == before
     expect ok("list").ends_with("  4\n")
@@ -251,7 +258,8 @@ test "replicates that disagree correct nothing, and even a dropped one still wai
   })
 }
 
-// The history in the ticket on blanks: #1 to #3 are replicates, and #4 is their standardization.
+// Adds KOH, whose replicates #1 to #3 have a blank of 40, no blank and a blank of 0. #4 is their
+// standardization.
 fn with_blanks(scene: fn()) {
   with_titrant(() => {
     _ = ok(add("KOH"))
@@ -307,8 +315,8 @@ test "a standardization and a withdrawal each correct an assay by its net volume
     assay = ok("assay KOH vinegar-7 2000 --blank 35 --at 2026-12-10T14:00:00Z")
 
     // The assay is halfway to #9, and a quarter of the way to #13. Each gives it 0.099 mol/L.
-    standardization = ok(weigh_all([19_994_117; 3], "2026-12-10T18:00:00Z", "KOH", 1_000_000))
-    _ = ok(weigh_all([19_546_554; 3], "2026-12-11T02:00:00Z", "KOH", 1_000_000))
+    standardization = standardize_from([19_994_117; 3], "2026-12-10T18:00:00Z", "KOH", 1_000_000)
+    _ = standardize_from([19_546_554; 3], "2026-12-11T02:00:00Z", "KOH", 1_000_000)
 
     correction =
       "  corrected #5 from 0.10009578 mol/L, 196.688 µmol to 0.09900000 mol/L, 194.535 µmol\n"
@@ -348,7 +356,7 @@ test "an assay is logged against the latest standardization" with scenarios {
   with_titrant(() => {
     expect run_command("assay NaOH vinegar 18420")
       == refused("the titrant hasn't been standardized yet")
-    _ = ok(weigh_all([250_000, 250_250, 250_500], "2027-01-04T09:00:00Z"))
+    _ = standardize_from([250_000, 250_250, 250_500], "2027-01-04T09:00:00Z")
     expect run_command("assay NaOH vinegar 0") == refused("the volume has to be more than zero")
     expect ok("assay NaOH 'vinegar 7' 18420 --at 2027-01-04T15:00:00Z")
       == "#5 2027-01-04T15:00:00Z assay of vinegar 7: 18420 µL, 0.10010000 mol/L, 1843.842 µmol\n"
@@ -358,11 +366,11 @@ test "an assay is logged against the latest standardization" with scenarios {
 
 test "an audit shows an assay as it was logged, and its correction" with scenarios {
   with_titrant(() => {
-    _ = ok(weigh_all([250_000, 250_000, 250_000], "2027-01-01T09:00:00Z"))
+    _ = standardize_from([250_000, 250_000, 250_000], "2027-01-01T09:00:00Z")
     assay = ok("assay NaOH vinegar 20000 --at 2027-01-02T09:00:00Z")
-    standardize = weigh_all([240_000, 240_000, 240_000], "2027-01-05T09:00:00Z")
+    weigh_all([240_000, 240_000, 240_000], "2027-01-05T09:00:00Z")
     before = ok("audit NaOH")
-    standardization = ok(standardize)
+    standardization = ok("standardize NaOH --at 2027-01-05T09:00:00Z")
     expect standardization == """
       #9 2027-01-05T09:00:00Z standardized: 0.09600000 mol/L, the mean of #6 #7 #8
         Grubbs's test of 3: G = 0.000000 for #6, critical 1.154305, no outlier
@@ -376,12 +384,12 @@ test "an audit shows an assay as it was logged, and its correction" with scenari
 test "results show both values, and one titrant's drift doesn't touch another's" with scenarios {
   with_titrant(() => {
     _ = ok("add HCl --standard base --equivalent-mass 50")
-    _ = ok(weigh_all([250_000, 250_000, 250_000], "2027-01-01T09:00:00Z", "HCl"))
+    _ = standardize_from([250_000, 250_000, 250_000], "2027-01-01T09:00:00Z", "HCl")
     _ = ok("assay HCl soda 500 --at 2027-01-02T09:00:00Z")
 
-    _ = ok(weigh_all([250_000, 250_000, 250_000], "2027-01-01T09:00:00Z"))
+    _ = standardize_from([250_000, 250_000, 250_000], "2027-01-01T09:00:00Z")
     _ = ok("assay NaOH vinegar 20000 --at 2027-01-02T09:00:00Z")
-    _ = ok(weigh_all([240_000, 240_000, 240_000], "2027-01-05T09:00:00Z"))
+    _ = standardize_from([240_000, 240_000, 240_000], "2027-01-05T09:00:00Z")
     _ = ok("assay NaOH wine 5000 --at 2027-01-06T09:00:00Z")
 
     expect ok("results NaOH") == """
@@ -400,12 +408,13 @@ test "results show both values, and one titrant's drift doesn't touch another's"
 
 test "each assay keeps the correction from the standardization that followed it" with scenarios {
   with_titrant(() => {
-    _ = ok(weigh_all([250_000, 250_000, 250_000], "2027-01-01T09:00:00Z"))
+    _ = standardize_from([250_000, 250_000, 250_000], "2027-01-01T09:00:00Z")
     _ = ok("assay NaOH a 20000 --at 2027-01-01T21:00:00Z")
     _ = ok("assay NaOH b 10 --at 2027-01-02T21:00:00Z")
-    _ = ok(weigh_all([240_000, 240_000, 240_000], "2027-01-03T09:00:00Z"))
+    _ = standardize_from([240_000, 240_000, 240_000], "2027-01-03T09:00:00Z")
     _ = ok("assay NaOH c 1000 --at 2027-01-04T09:00:00Z")
-    expect run_command(weigh_all([270_000, 270_000, 270_000], "2027-01-06T09:00:00Z")).stderr
+    weigh_all([270_000, 270_000, 270_000], "2027-01-06T09:00:00Z")
+    expect run_command("standardize NaOH --at 2027-01-06T09:00:00Z").stderr
       == jump_warning("0.09600000", "0.10800000")
     _ = ok("assay NaOH d 1000 --at 2027-01-06T09:00:00Z")
 
@@ -424,7 +433,7 @@ test "the list shows where each titrant stands" with scenarios {
   with_titrant(() => {
     _ = ok("add HCl --standard base --equivalent-mass 50")
     _ = ok("weigh HCl 250000 25000")
-    _ = ok(weigh_all([250_000, 250_000, 250_000], "2027-01-01T09:00:00Z"))
+    _ = standardize_from([250_000, 250_000, 250_000], "2027-01-01T09:00:00Z")
     expect ok("list") == """
       titrant  mol/L       standardized          replicates waiting
       NaOH     0.10000000  2027-01-01T09:00:00Z  0
@@ -447,9 +456,9 @@ test "a voided replicate stays in the audit" with scenarios {
 
 test "a withdrawn assay keeps its row, and is never corrected again" with scenarios {
   with_titrant(() => {
-    _ = ok(weigh_all([250_000, 250_000, 250_000], "2027-01-01T09:00:00Z"))
+    _ = standardize_from([250_000, 250_000, 250_000], "2027-01-01T09:00:00Z")
     _ = ok("assay NaOH a 20000 --at 2027-01-02T09:00:00Z")
-    _ = ok(weigh_all([240_000, 240_000, 240_000], "2027-01-03T09:00:00Z"))
+    _ = standardize_from([240_000, 240_000, 240_000], "2027-01-03T09:00:00Z")
     for sample in ["b", "c"] { _ = ok("assay NaOH {sample} 1000 --at 2027-01-04T09:00:00Z") }
 
     before = ok("audit NaOH")
@@ -458,7 +467,7 @@ test "a withdrawn assay keeps its row, and is never corrected again" with scenar
     expect ok("audit NaOH").starts_with(before + withdrawal)
 
     _ = ok("withdraw NaOH 10 typo --at 2027-01-04T10:00:00Z")
-    standardization = ok(weigh_all([250_000, 250_000, 250_000], "2027-01-05T09:00:00Z"))
+    standardization = standardize_from([250_000, 250_000, 250_000], "2027-01-05T09:00:00Z")
     expect standardization.count("corrected") == 1 and standardization.contains("corrected #11")
     expect ok("results NaOH") == """
       entry  time                  sample     µL       mol/L      µmol  corrected mol/L  corrected µmol
@@ -500,14 +509,15 @@ test "a day's work with an offset, a spared outlier, a tie in rounding and a wit
   })
 }
 
-// The ticket's history: #4, #9 and #14 are standardizations, and #5 and #10 are assays.
+// Leaves NaOH with the standardizations #4, #9 and #14, and the assays #5 and #10 between them. A
+// damp standard made #9 read 4% high.
 fn with_damp_standard(scene: fn()) {
   with_titrant(() => {
-    _ = ok(weigh_all([250_000, 250_000, 250_000], "2026-12-01T10:00:00Z"))
+    _ = standardize_from([250_000, 250_000, 250_000], "2026-12-01T10:00:00Z")
     _ = ok("assay NaOH a 20000 --at 2026-12-02T10:00:00Z")
-    _ = ok(weigh_all([260_000, 260_000, 260_000], "2026-12-03T10:00:00Z"))
+    _ = standardize_from([260_000, 260_000, 260_000], "2026-12-03T10:00:00Z")
     _ = ok("assay NaOH b 20000 --at 2026-12-04T10:00:00Z")
-    _ = ok(weigh_all([247_500, 247_500, 247_500], "2026-12-05T10:00:00Z"))
+    _ = standardize_from([247_500, 247_500, 247_500], "2026-12-05T10:00:00Z")
     scene()
   })
 }
@@ -544,7 +554,7 @@ test "once the latest is withdrawn, the one before it is used, and no replicate 
       == refused("#13 isn't a replicate that's waiting to be used")
 
     // The next one may have the withdrawn one's time.
-    expect ok(weigh_all([250_000, 250_000], "2026-12-05T10:00:00Z")) == """
+    expect standardize_from([250_000, 250_000], "2026-12-05T10:00:00Z") == """
       #20 2026-12-05T10:00:00Z standardized: 0.10000000 mol/L, the mean of #15 #18 #19
         Grubbs's test of 3: G = 0.000000 for #15, critical 1.154305, no outlier
         corrected #10 from 0.10400000 mol/L, 2080.000 µmol to 0.10200000 mol/L, 2040.000 µmol
@@ -585,7 +595,7 @@ test "an assay is suspect by which standardization it used, though their values 
     with scenarios {
   with_titrant(() => {
     for day in [1, 2] {
-      _ = ok(weigh_all([250_000, 250_000, 250_000], "2027-01-0{day}T09:00:00Z"))
+      _ = standardize_from([250_000, 250_000, 250_000], "2027-01-0{day}T09:00:00Z")
       _ = ok("assay NaOH a 1000 --at 2027-01-0{day}T10:00:00Z")
     }
 
@@ -601,7 +611,7 @@ test "an assay is suspect by which standardization it used, though their values 
       #12    2027-01-03T10:00:00Z  a       1000  0.10000000  100.000                -               -
 
       """
-    expect ok(weigh_all([250_000, 250_000, 250_000], "2027-01-04T09:00:00Z")).count("corrected")
+    expect standardize_from([250_000, 250_000, 250_000], "2027-01-04T09:00:00Z").count("corrected")
       == 3
     expect not ok("results NaOH").contains("suspect")
   })
@@ -624,7 +634,7 @@ test "an assay whose only standardization is withdrawn stays suspect" with scena
 
       """
     expect ok("results KOH") == suspect
-    _ = ok(weigh_all([511_000; 3], "2027-01-07T09:00:00Z", "KOH", 25_110))
+    _ = standardize_from([511_000; 3], "2027-01-07T09:00:00Z", "KOH", 25_110)
     expect ok("results KOH") == suspect
   })
 }
@@ -638,7 +648,7 @@ test "with none standing, a titrant is as if never standardized" with scenarios 
     expect ok("list").ends_with("NaOH     -      never         0\n")
     expect run_command("assay NaOH c 1000") == refused("the titrant hasn't been standardized yet")
     for day in [7, 8] {
-      expect not ok(weigh_all([250_000, 250_000, 250_000], "2026-12-0{day}T10:00:00Z"))
+      expect not standardize_from([250_000, 250_000, 250_000], "2026-12-0{day}T10:00:00Z")
         .contains("corrected")
     }
   })
@@ -669,15 +679,16 @@ test "only an entry that stands can be withdrawn, and only at a time that's in o
 // Leaves NaOH with an assay to correct and four replicates waiting.
 fn with_history(scene: fn()) {
   with_titrant(() => {
-    _ = ok(weigh_all([250_000, 250_000, 250_000], "2027-01-01T09:00:00Z"))
+    _ = standardize_from([250_000, 250_000, 250_000], "2027-01-01T09:00:00Z")
     _ = ok("assay NaOH vinegar 20000 --at 2027-01-02T09:00:00Z")
-    _ = weigh_all([240_000, 240_100, 240_200, 240_300], "2027-01-05T09:00:00Z")
+    weigh_all([240_000, 240_100, 240_200, 240_300], "2027-01-05T09:00:00Z")
     scene()
   })
 }
 
-// Each kind of command. They give their times, so that their output doesn't depend on the clock.
-table Sample  | arguments: Str {
+// An example of each command, for the journal that with_history leaves. They give their times, so
+// that their output doesn't depend on the clock.
+table Example | arguments: Str {
   add         | "add HCl --standard base --equivalent-mass 50"
   weigh       | "weigh NaOH 240400 25000 --at 2027-01-06T09:00:00Z"
   void        | "void NaOH 6 typo --at 2027-01-06T09:00:00Z"
@@ -719,12 +730,12 @@ test "text with something to see keeps its invisible characters" with scenarios 
 }
 
 test "a crash or a failing disk leaves an entry whole or absent" with scenarios {
-  command = each(Sample.add, :weigh, :void, :assay, :standardize, :withdraw)
+  command = each(Example.add, :weigh, :void, :assay, :standardize, :withdraw)
   with_history(() => check_all_or_nothing(command.arguments, reads: views))
 }
 
 test "a crash leaves an entry with its reading and its blank, or absent" with scenarios {
-  command = "{each(Sample.weigh, :assay).arguments} --blank 35"
+  command = "{each(Example.weigh, :assay).arguments} --blank 35"
   with_history(() => check_all_or_nothing(command, reads: views))
 }
 
@@ -741,7 +752,7 @@ test "two withdrawals at once each correct from what the other left" with scenar
 
 test "a crash while the journal is being made leaves it usable" with scenarios {
   scenarios.run(main, autostart: false, () => {
-    check_all_or_nothing(Sample.add.arguments, reads: ["list"])
+    check_all_or_nothing(Example.add.arguments, reads: ["list"])
   })
 }
 
@@ -749,18 +760,18 @@ test "a power cut can't leave a new journal looking as if it had lost its first 
     with scenarios {
   scenarios.run(main, autostart: false, () => {
     faults = "crash(Disk.lock, 1), oppositely_torn_power_loss(crash, 1), order(171388354)"
-    check_all_or_nothing(Sample.add.arguments, reads: ["list"], replay: faults)
+    check_all_or_nothing(Example.add.arguments, reads: ["list"], replay: faults)
   })
 }
 
-test "two commands at once act as if one ran after the other" (first: Sample, second: Sample)
+test "two commands at once act as if one ran after the other" (first: Example, second: Example)
     with scenarios {
   with_history(() => check_concurrent(first.arguments, second.arguments, reads: views))
 }
 
 test "every recorded entry survives a power loss" with scenarios {
   with_history(() => {
-    for command in Sample.all {
+    for command in Example.all {
       _ = ok(command.arguments)
       before = ok("audit NaOH") + ok("list")
       power_loss()
@@ -773,7 +784,7 @@ test "a disk that fails is reported, and nothing is recorded" with scenarios {
   with_history(() => {
     before = ok("audit NaOH")
     set_disk_fault(each(:full, :error))
-    failed = run_command(Sample.standardize.arguments)
+    failed = run_command(Example.standardize.arguments)
     expect failed.exit_code == 3 and failed.stdout == ""
     set_disk_fault(:ok)
     expect ok("audit NaOH") == before
@@ -821,7 +832,7 @@ test "a damaged journal is neither shown nor added to" with scenarios {
     at = saved.find_bytes("vinegar") else panic("the assay is in it")
     saved[at] = 'w'
     write_file(layout.records, saved)
-    for command in Sample.all { expect_damaged(command.arguments) }
+    for command in Example.all { expect_damaged(command.arguments) }
     expect read_file_bytes(layout.records) == saved
   })
 }
@@ -837,7 +848,7 @@ test "damage is noticed in every record, even the last" with scenarios {
       record_count += 1
       write_file(layout.records, concat([saved[..at], "M", saved[at + 1..]]))
       expect_damaged("list")
-      expect_damaged(Sample.weigh.arguments)
+      expect_damaged(Example.weigh.arguments)
     }
 
     expect record_count == 10
@@ -850,12 +861,12 @@ test "damage that looks like an interrupted write is set aside, and costs no oth
   layout = each(Layout.all)
   with_history_in(layout, () => {
     before = ok("audit NaOH")
-    _ = ok(Sample.assay.arguments)
+    _ = ok(Example.assay.arguments)
     power_loss()
     write_file(layout.records, contents(layout.records).replace("wine", "vine"))
     expect ok("audit NaOH") == before
 
-    next = run_command(Sample.weigh.arguments)
+    next = run_command(Example.weigh.arguments)
     expect next.exit_code == 0 and next.stderr.contains("saved in records.torn")
     expect contents("journal/records.torn").contains("vine")
     expect ok("audit NaOH").starts_with(before + next.stdout)
@@ -868,7 +879,7 @@ test "a journal that has lost its spare file loses nothing" with scenarios {
     before = ok("audit NaOH")
     remove_file(layout.spare)
     expect run_command("audit NaOH").stdout == before
-    added = ok(Sample.assay.arguments)
+    added = ok(Example.assay.arguments)
     expect ok("audit NaOH").starts_with(before + added)
   })
 }
@@ -906,7 +917,7 @@ test "a record that's intact but doesn't fit the journal isn't passed over" with
     })
 
     expect_unreadable("list", reason)
-    expect_unreadable(Sample.weigh.arguments, reason)
+    expect_unreadable(Example.weigh.arguments, reason)
 
     // A journal with one file is read in another way.
     spare = Layout.all.first_where(layout => contents(layout.records).contains("vinegar"))?.spare
@@ -931,7 +942,7 @@ test "a journal that has lost its records doesn't pass for an empty one" with sc
     }
 
     // Whichever command comes first mustn't leave a journal that the next one accepts.
-    for command in each(["list", Sample.add.arguments], [Sample.add.arguments, "list"]) {
+    for command in each(["list", Example.add.arguments], [Example.add.arguments, "list"]) {
       expect_damaged(command)
     }
   })
@@ -949,15 +960,15 @@ fn lose(file: Str) {
 test "after a full disk, a journal that has lost its records is still refused" with scenarios {
   layout = each(Layout.all)
   with_history_in(layout, () => {
-    _ = ok(Sample.weigh.arguments)
+    _ = ok(Example.weigh.arguments)
     power_loss()
     set_disk_fault(:full)
-    for _ in 0..2 { expect run_command(Sample.assay.arguments).exit_code == 3 }
+    for _ in 0..2 { expect run_command(Example.assay.arguments).exit_code == 3 }
     set_disk_fault(:ok)
     expect contents(layout.spare).is_empty()
 
     lose(layout.records)
-    for command in each(["list", Sample.add.arguments], [Sample.add.arguments, "list"]) {
+    for command in each(["list", Example.add.arguments], [Example.add.arguments, "list"]) {
       expect_damaged(command)
     }
   })
@@ -968,7 +979,7 @@ test "a journal with entries that has lost both files is refused, and left as it
   with_history(() => {
     for layout in Layout.all { lose(layout.records) }
     before = main_host().edit_disk(disk => disk.files)
-    for command in Sample.all { expect_damaged(command.arguments) }
+    for command in Example.all { expect_damaged(command.arguments) }
     expect main_host().edit_disk(disk => disk.files) == before
   })
 }
@@ -977,7 +988,7 @@ test "records that are all zeros don't pass for an empty journal" with scenarios
   with_history_in(:as_made, () => {
     write_file(Layout.as_made.records, List.filled(4096, u8(0)))
     lose(Layout.as_made.spare)
-    for command in each(["list", Sample.add.arguments], [Sample.add.arguments, "list"]) {
+    for command in each(["list", Example.add.arguments], [Example.add.arguments, "list"]) {
       expect_damaged(command)
     }
   })
@@ -986,12 +997,12 @@ test "records that are all zeros don't pass for an empty journal" with scenarios
 test "an earlier build's journal that has only an empty spare file is refused" with scenarios {
   scenarios.run(main, autostart: false, () => {
     write_file(Layout.as_made.spare, "")
-    for command in Sample.all { expect_damaged(command.arguments) }
+    for command in Example.all { expect_damaged(command.arguments) }
   })
 }
 
 test "a crash leaves a standardization whole or absent once the records have moved" with scenarios {
-  with_history_in(:moved, () => check_all_or_nothing(Sample.standardize.arguments, reads: views))
+  with_history_in(:moved, () => check_all_or_nothing(Example.standardize.arguments, reads: views))
 }
 
 // The built program wrote these files, for the commands in README.md. Don't make them again: they
@@ -1044,7 +1055,7 @@ test "whatever stops a write, losing a file afterward is noticed or costs no ent
     // With no note that its last record is complete, the log is copied before it's added to.
     (complete, _) = contents(Layout.as_made.records).cut_bytes("\n1662567103 =1028\n")
     write_file(Layout.as_made.records, complete)
-    simulate(() => { _ = run_command(Sample.assay.arguments) })
+    simulate(() => { _ = run_command(Example.assay.arguments) })
 
     lose(each(Layout.all).records)
 
@@ -1073,7 +1084,7 @@ test "a journal in which an entry is repeated is neither shown nor added to" wit
     write_file(file, merged)
 
     for command in ["list", "audit NaOH"] { expect_damaged(command) }
-    for command in Sample.all { expect_damaged(command.arguments) }
+    for command in Example.all { expect_damaged(command.arguments) }
     expect contents(file) == merged
   })
 }
@@ -1081,7 +1092,7 @@ test "a journal in which an entry is repeated is neither shown nor added to" wit
 test "any record that's repeated anywhere among the others is damage" with scenarios {
   layout = each(Layout.all)
   with_history_in(layout, () => {
-    for command in [Sample.void, :assay, :assay, :standardize, :withdraw] {
+    for command in [Example.void, :assay, :assay, :standardize, :withdraw] {
       _ = ok(command.arguments)
     }
 
@@ -1092,7 +1103,7 @@ test "any record that's repeated anywhere among the others is damage" with scena
       for previous in lines {
         write_file(layout.records, saved.replace(previous, concat([previous, repeated])))
         expect_damaged("audit NaOH")
-        expect_damaged(Sample.add.arguments)
+        expect_damaged(Example.add.arguments)
       }
     }
   })
@@ -1100,7 +1111,7 @@ test "any record that's repeated anywhere among the others is damage" with scena
 
 test "two assays that were logged alike both stay" with scenarios {
   with_history(() => {
-    for _ in 0..2 { _ = ok(Sample.assay.arguments) }
+    for _ in 0..2 { _ = ok(Example.assay.arguments) }
     expect ok("results NaOH").count("2027-01-06T09:00:00Z  wine") == 2
   })
 }
@@ -1149,15 +1160,15 @@ test "each titrant with a misleading name takes new entries under that exact nam
 
   with_misleading_journal(() => {
     at = "--at 2026-12-04T09:00:00Z"
-    standardize = weigh_all([250_000; 4], "2026-12-04T09:00:00Z", name)
+    weigh_all([250_000; 4], "2026-12-04T09:00:00Z", name)
     _ = ok("void {name} {if name == "NaOH" { 12 } else { 1 }} spilled {at}")
-    result = run_command(standardize)
+    result = run_command("standardize {name} {at}")
     stderr = if name == "NaOH" { jump_warning("0.07000000", concentration) } else { "" }
     expect result == CommandResult { stdout: result.stdout, stderr }
     expect result.stdout.contains("standardized: {concentration} mol/L")
     _ = ok("assay {name} wine 1000 {at}")
     expect ok("results {name}").contains("wine    1000  {concentration}")
-    _ = ok(Sample.add.arguments)
+    _ = ok(Example.add.arguments)
   })
 }
 
@@ -1193,7 +1204,9 @@ test "a tenfold jump is recorded with a warning, which the audit doesn't keep" w
 
 // Standardizes to exactly this many units of 10⁻⁸ mol/L, on a day in December.
 fn standardize_to(units: Int, day: Int) -> CommandResult {
-  run_command(weigh_all([units; 3], "2026-12-{day.zero_pad(2)}T09:00:00Z", volume: 1_000_000))
+  at = "2026-12-{day.zero_pad(2)}T09:00:00Z"
+  weigh_all([units; 3], at, volume: 1_000_000)
+  run_command("standardize NaOH --at {at}")
 }
 
 test "exactly 5% gets no warning, and one unit more does" with scenarios {
@@ -1213,7 +1226,7 @@ test "exactly 5% gets no warning, and one unit more does" with scenarios {
 
 test "a warning is given even if the output is lost" with scenarios {
   with_history(() => {
-    _ = ok(Sample.standardize.arguments)
+    _ = ok(Example.standardize.arguments)
     for mass in [500_000, 500_100, 500_200] { _ = ok("weigh NaOH {mass} 25000") }
     process = start_command("standardize NaOH")
     process.close_output()
@@ -1293,7 +1306,7 @@ test "a weighing that's entered again is refused, or gets a warning if its time 
 
 test "of two analysts who enter one weighing at once, just one is recorded" with scenarios {
   with_history(() => {
-    analysts = [start_command(Sample.weigh.arguments), start_command(Sample.weigh.arguments)]
+    analysts = [start_command(Example.weigh.arguments), start_command(Example.weigh.arguments)]
     expect analysts.filter_map(analyst => analyst.wait_for_exit(1m)).sorted() == [0, 1]
     expect ok("audit NaOH").count("240400 µg") == 1
   })
@@ -1320,7 +1333,7 @@ test "every command reaches the same journal, however its folder is spelled" wit
   start = each("", "./", "journal/../")
   end = each("", "/", "/.") + each("", "/", "/.")
   with_history(() => {
-    for command in Sample.all {
+    for command in Example.all {
       output = ok("--journal {start}journal{end} {command.arguments}")
       expect (ok("audit HCl") + ok("audit NaOH") + ok("results NaOH")).contains(output)
     }
