@@ -24,9 +24,11 @@ fn refused(message: Str) -> CommandResult {
   CommandResult { exit_code: 1, stderr: "titrant: {message}\n" }
 }
 
+fn with_empty_disk(scene: fn()) { scenarios.run(main, autostart: false, scene) }
+
 // Starts at noon on 2027-01-07, with a titrant for which 250,000 µg and 25,000 µL are 0.1 mol/L.
 fn with_titrant(scene: fn()) {
-  scenarios.run(main, autostart: false, () => {
+  with_empty_disk(() => {
     noon = time.parse("2027-01-07T12:00:00Z") else panic("that's a time")
     move_clock(noon - Clock.now())
     expect run_command("add NaOH --standard acid --equivalent-mass 100") == CommandResult {
@@ -131,7 +133,7 @@ test "where there's no journal, only adding a titrant changes the disk" with sce
     Example.all.filter(example => example != :add).map(example => copy example.arguments)
       + ["list", "audit NaOH"]
   )
-  scenarios.run(main, autostart: false, () => {
+  with_empty_disk(() => {
     vacancy = each(Vacancy.all)
     if vacancy is not :no_folder { write_file("journal/notes.txt", "not a journal") }
     if vacancy is :empty_folder { remove_file("journal/notes.txt") }
@@ -751,14 +753,12 @@ test "two withdrawals at once each correct from what the other left" with scenar
 }
 
 test "a crash while the journal is being made leaves it usable" with scenarios {
-  scenarios.run(main, autostart: false, () => {
-    check_all_or_nothing(Example.add.arguments, reads: ["list"])
-  })
+  with_empty_disk(() => { check_all_or_nothing(Example.add.arguments, reads: ["list"]) })
 }
 
 test "a power cut can't leave a new journal looking as if it had lost its first file"
     with scenarios {
-  scenarios.run(main, autostart: false, () => {
+  with_empty_disk(() => {
     faults = "crash(Disk.lock, 1), oppositely_torn_power_loss(crash, 1), order(171388354)"
     check_all_or_nothing(Example.add.arguments, reads: ["list"], replay: faults)
   })
@@ -817,13 +817,10 @@ fn is_unreadable(result: CommandResult, reason: Str) -> Bool {
   result.exit_code == 3 and result.stdout == "" and result.stderr.contains(reason)
 }
 
-fn is_damaged(result: CommandResult) -> Bool { is_unreadable(result, "damaged") }
-
-fn expect_unreadable(command: Str, reason: Str) {
-  expect is_unreadable(run_command(command), reason)
+// Whichever of these comes first mustn't leave a journal that the other accepts.
+fn read_and_add_in_each_order() -> [Str; 2] {
+  each(["list", Example.add.arguments], [Example.add.arguments, "list"])
 }
-
-fn expect_damaged(command: Str) { expect is_damaged(run_command(command)) }
 
 test "a damaged journal is neither shown nor added to" with scenarios {
   layout = each(Layout.all)
@@ -832,7 +829,10 @@ test "a damaged journal is neither shown nor added to" with scenarios {
     at = saved.find_bytes("vinegar") else panic("the assay is in it")
     saved[at] = 'w'
     write_file(layout.records, saved)
-    for command in Example.all { expect_damaged(command.arguments) }
+    for command in Example.all {
+      expect is_unreadable(run_command(command.arguments), "damaged")
+    }
+
     expect read_file_bytes(layout.records) == saved
   })
 }
@@ -847,8 +847,8 @@ test "damage is noticed in every record, even the last" with scenarios {
       if not saved[at..].starts_with("NaOH") { continue }
       record_count += 1
       write_file(layout.records, concat([saved[..at], "M", saved[at + 1..]]))
-      expect_damaged("list")
-      expect_damaged(Example.weigh.arguments)
+      expect is_unreadable(run_command("list"), "damaged")
+      expect is_unreadable(run_command(Example.weigh.arguments), "damaged")
     }
 
     expect record_count == 10
@@ -916,34 +916,28 @@ test "a record that's intact but doesn't fit the journal isn't passed over" with
       wal.ended(log)
     })
 
-    expect_unreadable("list", reason)
-    expect_unreadable(Example.weigh.arguments, reason)
+    expect is_unreadable(run_command("list"), reason)
+    expect is_unreadable(run_command(Example.weigh.arguments), reason)
 
     // A journal with one file is read in another way.
     spare = Layout.all.first_where(layout => contents(layout.records).contains("vinegar"))?.spare
     remove_file(spare else panic("a file has the records"))
-    expect_unreadable("list", reason)
+    expect is_unreadable(run_command("list"), reason)
   })
 }
-
-type Loss = removed | emptied | removed_after_spare
 
 test "a journal that has lost its records doesn't pass for an empty one" with scenarios {
   layout = each(Layout.all)
   with_history_in(layout, () => {
-    match each(Loss.all) {
-      :removed => remove_file(layout.records)
-      :emptied => write_file(layout.records, "")
-      :removed_after_spare => {
-        remove_file(layout.spare)
-        expect run_command("list").exit_code == 0
-        remove_file(layout.records)
-      }
+    // The spare may be one that was lost earlier, and made again.
+    if each(false, true) {
+      remove_file(layout.spare)
+      expect run_command("list").exit_code == 0
     }
 
-    // Whichever command comes first mustn't leave a journal that the next one accepts.
-    for command in each(["list", Example.add.arguments], [Example.add.arguments, "list"]) {
-      expect_damaged(command)
+    lose(layout.records)
+    for command in read_and_add_in_each_order() {
+      expect is_unreadable(run_command(command), "damaged")
     }
   })
 }
@@ -968,8 +962,8 @@ test "after a full disk, a journal that has lost its records is still refused" w
     expect contents(layout.spare).is_empty()
 
     lose(layout.records)
-    for command in each(["list", Example.add.arguments], [Example.add.arguments, "list"]) {
-      expect_damaged(command)
+    for command in read_and_add_in_each_order() {
+      expect is_unreadable(run_command(command), "damaged")
     }
   })
 }
@@ -979,7 +973,10 @@ test "a journal with entries that has lost both files is refused, and left as it
   with_history(() => {
     for layout in Layout.all { lose(layout.records) }
     before = main_host().edit_disk(disk => disk.files)
-    for command in Example.all { expect_damaged(command.arguments) }
+    for command in Example.all {
+      expect is_unreadable(run_command(command.arguments), "damaged")
+    }
+
     expect main_host().edit_disk(disk => disk.files) == before
   })
 }
@@ -988,16 +985,18 @@ test "records that are all zeros don't pass for an empty journal" with scenarios
   with_history_in(:as_made, () => {
     write_file(Layout.as_made.records, List.filled(4096, u8(0)))
     lose(Layout.as_made.spare)
-    for command in each(["list", Example.add.arguments], [Example.add.arguments, "list"]) {
-      expect_damaged(command)
+    for command in read_and_add_in_each_order() {
+      expect is_unreadable(run_command(command), "damaged")
     }
   })
 }
 
 test "an earlier build's journal that has only an empty spare file is refused" with scenarios {
-  scenarios.run(main, autostart: false, () => {
+  with_empty_disk(() => {
     write_file(Layout.as_made.spare, "")
-    for command in Example.all { expect_damaged(command.arguments) }
+    for command in Example.all {
+      expect is_unreadable(run_command(command.arguments), "damaged")
+    }
   })
 }
 
@@ -1007,11 +1006,10 @@ test "a crash leaves a standardization whole or absent once the records have mov
 
 // The built program wrote these files, for the commands in README.md. Don't make them again: they
 // stand for the journals that labs already have.
-const earlier_journal = embed "samples/ordinary/"
+const ordinary_journal = embed "samples/ordinary/"
 
 test "a journal that an earlier build wrote can be read and added to" with scenarios {
-  scenarios.run(main, autostart: false, () => {
-    for (name, saved) in earlier_journal { write_file("journal/{name}", saved) }
+  with_saved_journal(ordinary_journal, () => {
     expect ok("results NaOH") == """
       entry  time                  sample        µL       mol/L      µmol  corrected mol/L  corrected µmol
       #6     2026-12-02T10:00:00Z  vinegar-7  18420  0.10009578  1843.764       0.09987206        1839.643
@@ -1023,8 +1021,7 @@ test "a journal that an earlier build wrote can be read and added to" with scena
 }
 
 test "the entries that an earlier build recorded can be withdrawn" with scenarios {
-  scenarios.run(main, autostart: false, () => {
-    for (name, saved) in earlier_journal { write_file("journal/{name}", saved) }
+  with_saved_journal(ordinary_journal, () => {
     before = ok("audit NaOH")
     at = "--at 2026-12-04T09:00:00Z"
     expect ok("withdraw NaOH 12 damp {at}").ends_with("#12: damp\n  uncorrected #6\n")
@@ -1037,8 +1034,7 @@ test "the entries that an earlier build recorded can be withdrawn" with scenario
 
 test "a blank can be entered in an earlier build's journal, and changes no earlier entry"
     with scenarios {
-  scenarios.run(main, autostart: false, () => {
-    for (name, saved) in earlier_journal { write_file("journal/{name}", saved) }
+  with_saved_journal(ordinary_journal, () => {
     before = ok("audit NaOH")
     expect not before.contains("blank")
     assay = ok("assay NaOH wine 1035 --blank 35 --at 2026-12-04T09:00:00Z")
@@ -1048,8 +1044,7 @@ test "a blank can be entered in an earlier build's journal, and changes no earli
 }
 
 test "whatever stops a write, losing a file afterward is noticed or costs no entry" with scenarios {
-  scenarios.run(main, autostart: false, () => {
-    for (name, saved) in earlier_journal { write_file("journal/{name}", saved) }
+  with_saved_journal(ordinary_journal, () => {
     before = ok("audit NaOH")
 
     // With no note that its last record is complete, the log is copied before it's added to.
@@ -1062,9 +1057,11 @@ test "whatever stops a write, losing a file afterward is noticed or costs no ent
     // Each command is judged by itself, since a power cut may bring back a copy of the records.
     for _ in 0..2 {
       audit = run_command("audit NaOH")
-      expect is_damaged(audit) or (audit.exit_code == 0 and audit.stdout.starts_with(before))
+      expect is_unreadable(audit, "damaged")
+        or (audit.exit_code == 0 and audit.stdout.starts_with(before))
       added = run_command(add("NaOH"))
-      expect is_damaged(added) or (added.exit_code == 1 and added.stderr.contains("already"))
+      expect is_unreadable(added, "damaged")
+        or (added.exit_code == 1 and added.stderr.contains("already"))
     }
   })
 }
@@ -1076,15 +1073,17 @@ fn record_lines(saved: [u8]) -> List<List<u8>> {
 
 test "a journal in which an entry is repeated is neither shown nor added to" with scenarios {
   number = each(6, 4)
-  scenarios.run(main, autostart: false, () => {
-    for (name, saved) in earlier_journal { write_file("journal/{name}", saved) }
+  with_saved_journal(ordinary_journal, () => {
     file = Layout.as_made.records
     line = copy record_lines(contents(file))[number]
     merged = contents(file).replace(line, concat([line, line]))
     write_file(file, merged)
 
-    for command in ["list", "audit NaOH"] { expect_damaged(command) }
-    for command in Example.all { expect_damaged(command.arguments) }
+    for command in ["list", "audit NaOH"] { expect is_unreadable(run_command(command), "damaged") }
+    for command in Example.all {
+      expect is_unreadable(run_command(command.arguments), "damaged")
+    }
+
     expect contents(file) == merged
   })
 }
@@ -1102,8 +1101,8 @@ test "any record that's repeated anywhere among the others is damage" with scena
     for repeated in lines {
       for previous in lines {
         write_file(layout.records, saved.replace(previous, concat([previous, repeated])))
-        expect_damaged("audit NaOH")
-        expect_damaged(Example.add.arguments)
+        expect is_unreadable(run_command("audit NaOH"), "damaged")
+        expect is_unreadable(run_command(Example.add.arguments), "damaged")
       }
     }
   })
@@ -1120,15 +1119,15 @@ test "two assays that were logged alike both stay" with scenarios {
 // names that look alike, and a name, a standard, a sample and a reason that are only U+200B.
 const misleading_journal = embed "samples/misleading/"
 
-fn with_misleading_journal(scene: fn()) {
-  scenarios.run(main, autostart: false, () => {
-    for (name, saved) in misleading_journal { write_file("journal/{name}", saved) }
+fn with_saved_journal(files: [(Str, [u8])], scene: fn()) {
+  with_empty_disk(() => {
+    for (name, saved) in files { write_file("journal/{name}", saved) }
     scene()
   })
 }
 
 test "misleading entries that an earlier build recorded read as they did" with scenarios {
-  with_misleading_journal(() => {
+  with_saved_journal(misleading_journal, () => {
     expect ok("list") == """
       titrant  mol/L       standardized          replicates waiting
       NaOH     0.07000000  2026-12-03T09:00:00Z  0
@@ -1158,7 +1157,7 @@ test "each titrant with a misleading name takes new entries under that exact nam
     ("\u{200b}", "0.50000000"),
   )
 
-  with_misleading_journal(() => {
+  with_saved_journal(misleading_journal, () => {
     at = "--at 2026-12-04T09:00:00Z"
     weigh_all([250_000; 4], "2026-12-04T09:00:00Z", name)
     _ = ok("void {name} {if name == "NaOH" { 12 } else { 1 }} spilled {at}")
@@ -1174,7 +1173,7 @@ test "each titrant with a misleading name takes new entries under that exact nam
 
 test "of names that already look alike, a refusal gives the exact one or else the first"
     with scenarios {
-  with_misleading_journal(() => {
+  with_saved_journal(misleading_journal, () => {
     expect run_command(add("naoh")) == refused("there's already a titrant named naoh")
     expect run_command(add("NAOH")) == looks_like("NaOH")
   })
@@ -1186,8 +1185,7 @@ fn jump_warning(previous: Str, new: Str) -> Text {
 }
 
 test "a tenfold jump is recorded with a warning, which the audit doesn't keep" with scenarios {
-  scenarios.run(main, autostart: false, () => {
-    for (name, saved) in earlier_journal { write_file("journal/{name}", saved) }
+  with_saved_journal(ordinary_journal, () => {
     _ = ok("assay NaOH wine 2000 --at 2026-12-04T10:00:00Z")
     for mass in [511_000, 511_200, 510_900] {
       _ = ok("weigh NaOH {mass} 2511 --at 2026-12-05T09:00:00Z")
@@ -1313,7 +1311,7 @@ test "of two analysts who enter one weighing at once, just one is recorded" with
 }
 
 test "a folder that ends in /. is that folder" with scenarios {
-  scenarios.run(main, autostart: false, () => {
+  with_empty_disk(() => {
     added = run_command("--journal new/. {add("NaOH")}")
     expect added.exit_code == 0
     expect added.stdout == "NaOH, standardized against KHP at 204.2212 g/mol\n"
