@@ -1,33 +1,71 @@
-// These tests run the real main on a simulated machine.
+// These tests run the real main on a simulated machine. Those in scenes/ share its helpers.
 import time
-import journal/records { Entry }
 import server/scenarios {
-  CommandResult, check_all_or_nothing, check_concurrent, main_host, move_clock, power_loss,
-  read_file_bytes, remove_file, run_command, set_disk_fault, start_command, write_file,
+  CommandResult, main_host, move_clock, power_loss, read_file_bytes, remove_file, run_command,
+  start_command, write_file,
 }
 
 // Runs a command that has to succeed, and returns what it printed.
-fn ok(arguments: Str) -> Text {
+pub fn ok(arguments: Str) -> Text {
   result = run_command(arguments)
   expect result == CommandResult { stdout: result.stdout }
   result.stdout
 }
 
+pub fn refused(message: Str) -> CommandResult {
+  CommandResult { exit_code: 1, stderr: "titrant: {message}\n" }
+}
+
 // A simulated command takes some milliseconds, so this cuts the clock's readings to the second.
-fn to_the_second(output: Str) -> Text {
+pub fn to_the_second(output: Str) -> Text {
   (before, some(rest)) = output.cut_text("T12:00:00.") else return output
   (_, some(after)) = rest.cut('Z') else return output
   "{before}T12:00:00Z{to_the_second(after)}"
 }
 
-fn refused(message: Str) -> CommandResult {
-  CommandResult { exit_code: 1, stderr: "titrant: {message}\n" }
+pub fn jump_warning(previous: Str, new: Str) -> Text {
+  "titrant: WARNING: {new} mol/L differs by more than 5% from the previous {previous} mol/L. "
+    + "A mistaken standardization can be withdrawn, and a fresh batch needs a name of its own\n"
 }
 
-fn with_empty_disk(scene: fn()) { scenarios.run(main, autostart: false, scene) }
+pub fn is_unreadable(result: CommandResult, reason: Str) -> Bool {
+  result.exit_code == 3 and result.stdout == "" and result.stderr.contains(reason)
+}
+
+pub fn contents(path: Str) -> List<u8> { read_file_bytes(path) else panic("the file is there") }
+
+pub fn add(name: Str) -> Text { "add '{name}' --standard KHP --equivalent-mass 204.2212" }
+
+// An example of each command, for the journal that with_history leaves. They give their times, so
+// that their output doesn't depend on the clock.
+pub table Example | arguments: Str {
+  add             | "add HCl --standard base --equivalent-mass 50"
+  weigh           | "weigh NaOH 240400 25000 --at 2027-01-06T09:00:00Z"
+  void            | "void NaOH 6 typo --at 2027-01-06T09:00:00Z"
+  assay           | "assay NaOH wine 5000 --at 2027-01-06T09:00:00Z"
+  standardize     | "standardize NaOH --at 2027-01-06T09:00:00Z"
+  withdraw        | "withdraw NaOH 4 damp --at 2027-01-06T09:00:00Z"
+  results         | "results NaOH"
+}
+
+// Weighs replicates that have these masses for each `volume`. Each is larger than the last, so that
+// none repeats another.
+pub fn weigh_all(masses: [Int], at: Str, name: Str = "NaOH", volume: Int = 25_000) {
+  for index, mass in masses {
+    _ = ok("weigh {name} {mass * (index + 1)} {volume * (index + 1)} --at {at}")
+  }
+}
+
+// Weighs the replicates and standardizes at the same time, and returns what that printed.
+pub fn standardize_from(masses: [Int], at: Str, name: Str = "NaOH", volume: Int = 25_000) -> Text {
+  weigh_all(masses, at, name, volume)
+  ok("standardize {name} --at {at}")
+}
+
+pub fn with_empty_disk(scene: fn()) { scenarios.run(main, autostart: false, scene) }
 
 // Starts at noon on 2027-01-07, with a titrant for which 250,000 µg and 25,000 µL are 0.1 mol/L.
-fn with_titrant(scene: fn()) {
+pub fn with_titrant(scene: fn()) {
   with_empty_disk(() => {
     noon = time.parse("2027-01-07T12:00:00Z") else panic("that's a time")
     move_clock(noon - Clock.now())
@@ -36,6 +74,64 @@ fn with_titrant(scene: fn()) {
       stderr: "journal: records wasn't in journal, so a new empty one was created there\n",
     }
 
+    scene()
+  })
+}
+
+// Leaves NaOH with an assay to correct and four replicates waiting.
+pub fn with_history(scene: fn()) {
+  with_titrant(() => {
+    _ = standardize_from([250_000, 250_000, 250_000], "2027-01-01T09:00:00Z")
+    _ = ok("assay NaOH vinegar 20000 --at 2027-01-02T09:00:00Z")
+    weigh_all([240_000, 240_100, 240_200, 240_300], "2027-01-05T09:00:00Z")
+    scene()
+  })
+}
+
+// Leaves NaOH with the standardizations #4, #9 and #14, and the assays #5 and #10 between them. A
+// damp standard made #9 read 4% high.
+pub fn with_damp_standard(scene: fn()) {
+  with_titrant(() => {
+    _ = standardize_from([250_000, 250_000, 250_000], "2026-12-01T10:00:00Z")
+    _ = ok("assay NaOH a 20000 --at 2026-12-02T10:00:00Z")
+    _ = standardize_from([260_000, 260_000, 260_000], "2026-12-03T10:00:00Z")
+    _ = ok("assay NaOH b 20000 --at 2026-12-04T10:00:00Z")
+    _ = standardize_from([247_500, 247_500, 247_500], "2026-12-05T10:00:00Z")
+    scene()
+  })
+}
+
+// One of the log's two files holds the records, and the other is spare.
+pub table Layout | records: Str        | spare: Str {
+  as_made        | "journal/records.0" | "journal/records.1"
+  moved          | "journal/records.1" | "journal/records.0"
+}
+
+pub fn with_history_in(layout: Layout, scene: fn()) {
+  with_history(() => {
+    // After a power loss, opening the log to write copies it to the other file.
+    if layout is :moved {
+      power_loss()
+      expect run_command("weigh NaOH 0 0") == refused("the mass has to be more than zero")
+    }
+
+    expect contents(layout.records).contains("vinegar")
+    expect not contents(layout.spare).contains("NaOH")
+    scene()
+  })
+}
+
+// The built program wrote these files, for the commands in README.md. Don't make them again: they
+// stand for the journals that labs already have.
+pub const ordinary_journal = embed "samples/ordinary/"
+
+// An earlier build wrote these too. They have a standardization from replicates that disagree,
+// names that look alike, and a name, a standard, a sample and a reason that are only U+200B.
+pub const misleading_journal = embed "samples/misleading/"
+
+pub fn with_saved_journal(files: [(Str, [u8])], scene: fn()) {
+  with_empty_disk(() => {
+    for (name, saved) in files { write_file("journal/{name}", saved) }
     scene()
   })
 }
@@ -73,8 +169,6 @@ test "a refused entry leaves the journal as it was" with scenarios {
     expect ok("audit NaOH") == before
   })
 }
-
-fn add(name: Str) -> Text { "add '{name}' --standard KHP --equivalent-mass 204.2212" }
 
 fn looks_like(existing: Str) -> CommandResult {
   refused("that name looks too much like that of the titrant \"{existing}\"")
@@ -144,14 +238,6 @@ test "where there's no journal, only adding a titrant changes the disk" with sce
   })
 }
 
-test "a refused entry doesn't hide that a lost journal is being started again" with scenarios {
-  with_titrant(() => {
-    for layout in Layout.all { remove_file(layout.records) }
-    expect run_command("weigh NaOH 1 1") == refused("the journal has no titrant named NaOH")
-    expect run_command(Example.add.arguments).stderr.contains("a new empty one was created")
-  })
-}
-
 test "an entry whose output is lost is still recorded" with scenarios {
   with_titrant(() => {
     process = start_command("weigh NaOH 1 1")
@@ -159,20 +245,6 @@ test "an entry whose output is lost is still recorded" with scenarios {
     expect process.wait_for_exit(1m) == 4
     expect ok("audit NaOH").contains("#1")
   })
-}
-
-// Weighs replicates that have these masses for each `volume`. Each is larger than the last, so that
-// none repeats another.
-fn weigh_all(masses: [Int], at: Str, name: Str = "NaOH", volume: Int = 25_000) {
-  for index, mass in masses {
-    _ = ok("weigh {name} {mass * (index + 1)} {volume * (index + 1)} --at {at}")
-  }
-}
-
-// Weighs the replicates and standardizes at the same time, and returns what that printed.
-fn standardize_from(masses: [Int], at: Str, name: Str = "NaOH", volume: Int = 25_000) -> Text {
-  weigh_all(masses, at, name, volume)
-  ok("standardize {name} --at {at}")
 }
 
 test "a standardization shows each pass of Grubbs's test" with scenarios {
@@ -511,19 +583,6 @@ test "a day's work with an offset, a spared outlier, a tie in rounding and a wit
   })
 }
 
-// Leaves NaOH with the standardizations #4, #9 and #14, and the assays #5 and #10 between them. A
-// damp standard made #9 read 4% high.
-fn with_damp_standard(scene: fn()) {
-  with_titrant(() => {
-    _ = standardize_from([250_000, 250_000, 250_000], "2026-12-01T10:00:00Z")
-    _ = ok("assay NaOH a 20000 --at 2026-12-02T10:00:00Z")
-    _ = standardize_from([260_000, 260_000, 260_000], "2026-12-03T10:00:00Z")
-    _ = ok("assay NaOH b 20000 --at 2026-12-04T10:00:00Z")
-    _ = standardize_from([247_500, 247_500, 247_500], "2026-12-05T10:00:00Z")
-    scene()
-  })
-}
-
 test "withdrawing a standardization corrects afresh between its neighbors" with scenarios {
   with_damp_standard(() => {
     expect ok("withdraw NaOH 9 'damp KHP' --at 2026-12-06T10:00:00Z") == """
@@ -678,30 +737,6 @@ test "only an entry that stands can be withdrawn, and only at a time that's in o
   })
 }
 
-// Leaves NaOH with an assay to correct and four replicates waiting.
-fn with_history(scene: fn()) {
-  with_titrant(() => {
-    _ = standardize_from([250_000, 250_000, 250_000], "2027-01-01T09:00:00Z")
-    _ = ok("assay NaOH vinegar 20000 --at 2027-01-02T09:00:00Z")
-    weigh_all([240_000, 240_100, 240_200, 240_300], "2027-01-05T09:00:00Z")
-    scene()
-  })
-}
-
-// An example of each command, for the journal that with_history leaves. They give their times, so
-// that their output doesn't depend on the clock.
-table Example | arguments: Str {
-  add         | "add HCl --standard base --equivalent-mass 50"
-  weigh       | "weigh NaOH 240400 25000 --at 2027-01-06T09:00:00Z"
-  void        | "void NaOH 6 typo --at 2027-01-06T09:00:00Z"
-  assay       | "assay NaOH wine 5000 --at 2027-01-06T09:00:00Z"
-  standardize | "standardize NaOH --at 2027-01-06T09:00:00Z"
-  withdraw    | "withdraw NaOH 4 damp --at 2027-01-06T09:00:00Z"
-  results     | "results NaOH"
-}
-
-const views: List<Text> = ["list", "results NaOH"]
-
 // Each place where a command takes new text.
 const text_commands: List<Text> = [
   "add 'TEXT' --standard KHP --equivalent-mass 1",
@@ -730,283 +765,6 @@ test "text with something to see keeps its invisible characters" with scenarios 
   text = "\u{200b} x\u{200d}"
   with_history(() => { expect ok(command.replace("TEXT", text)).contains(text) })
 }
-
-test "a crash or a failing disk leaves an entry whole or absent" with scenarios {
-  command = each(Example.add, :weigh, :void, :assay, :standardize, :withdraw)
-  with_history(() => check_all_or_nothing(command.arguments, reads: views))
-}
-
-test "a crash leaves an entry with its reading and its blank, or absent" with scenarios {
-  command = "{each(Example.weigh, :assay).arguments} --blank 35"
-  with_history(() => check_all_or_nothing(command, reads: views))
-}
-
-test "a crash leaves a withdrawal with all of its corrections, or absent" with scenarios {
-  withdraw = "withdraw NaOH 9 damp --at 2026-12-06T10:00:00Z"
-  with_damp_standard(() => check_all_or_nothing(withdraw, reads: views))
-}
-
-test "two withdrawals at once each correct from what the other left" with scenarios {
-  at = "--at 2026-12-06T10:00:00Z"
-  other = "withdraw NaOH {each(5, 9, 14)} typo {at}"
-  with_damp_standard(() => check_concurrent("withdraw NaOH 9 damp {at}", other, reads: views))
-}
-
-test "a crash while the journal is being made leaves it usable" with scenarios {
-  with_empty_disk(() => { check_all_or_nothing(Example.add.arguments, reads: ["list"]) })
-}
-
-test "a power cut can't leave a new journal looking as if it had lost its first file"
-    with scenarios {
-  with_empty_disk(() => {
-    faults = "crash(Disk.lock, 1), oppositely_torn_power_loss(crash, 1), order(171388354)"
-    check_all_or_nothing(Example.add.arguments, reads: ["list"], replay: faults)
-  })
-}
-
-test "two commands at once act as if one ran after the other" (first: Example, second: Example)
-    with scenarios {
-  with_history(() => check_concurrent(first.arguments, second.arguments, reads: views))
-}
-
-test "every recorded entry survives a power loss" with scenarios {
-  with_history(() => {
-    for command in Example.all {
-      _ = ok(command.arguments)
-      before = ok("audit NaOH") + ok("list")
-      power_loss()
-      expect ok("audit NaOH") + ok("list") == before
-    }
-  })
-}
-
-test "a disk that fails is reported, and nothing is recorded" with scenarios {
-  with_history(() => {
-    before = ok("audit NaOH")
-    set_disk_fault(each(:full, :error))
-    failed = run_command(Example.standardize.arguments)
-    expect failed.exit_code == 3 and failed.stdout == ""
-    set_disk_fault(:ok)
-    expect ok("audit NaOH") == before
-  })
-}
-
-// One of the log's two files holds the records, and the other is spare.
-table Layout | records: Str        | spare: Str {
-  as_made    | "journal/records.0" | "journal/records.1"
-  moved      | "journal/records.1" | "journal/records.0"
-}
-
-fn contents(path: Str) -> List<u8> { read_file_bytes(path) else panic("the file is there") }
-
-fn with_history_in(layout: Layout, scene: fn()) {
-  with_history(() => {
-    // After a power loss, opening the log to write copies it to the other file.
-    if layout is :moved {
-      power_loss()
-      expect run_command("weigh NaOH 0 0") == refused("the mass has to be more than zero")
-    }
-
-    expect contents(layout.records).contains("vinegar")
-    expect not contents(layout.spare).contains("NaOH")
-    scene()
-  })
-}
-
-fn is_unreadable(result: CommandResult, reason: Str) -> Bool {
-  result.exit_code == 3 and result.stdout == "" and result.stderr.contains(reason)
-}
-
-// Whichever of these comes first mustn't leave a journal that the other accepts.
-fn read_and_add_in_each_order() -> [Str; 2] {
-  each(["list", Example.add.arguments], [Example.add.arguments, "list"])
-}
-
-test "a damaged journal is neither shown nor added to" with scenarios {
-  layout = each(Layout.all)
-  with_history_in(layout, () => {
-    var saved = contents(layout.records)
-    at = saved.find_bytes("vinegar") else panic("the assay is in it")
-    saved[at] = 'w'
-    write_file(layout.records, saved)
-    for command in Example.all {
-      expect is_unreadable(run_command(command.arguments), "damaged")
-    }
-
-    expect read_file_bytes(layout.records) == saved
-  })
-}
-
-test "damage is noticed in every record, even the last" with scenarios {
-  layout = each(Layout.all)
-  with_history_in(layout, () => {
-    // Each record names its titrant.
-    saved = contents(layout.records)
-    var record_count = 0
-    for at in 0..saved.size {
-      if not saved[at..].starts_with("NaOH") { continue }
-      record_count += 1
-      write_file(layout.records, concat([saved[..at], "M", saved[at + 1..]]))
-      expect is_unreadable(run_command("list"), "damaged")
-      expect is_unreadable(run_command(Example.weigh.arguments), "damaged")
-    }
-
-    expect record_count == 10
-  })
-}
-
-// A power loss can take the log's note that its last record was complete.
-test "damage that looks like an interrupted write is set aside, and costs no other entry"
-    with scenarios {
-  layout = each(Layout.all)
-  with_history_in(layout, () => {
-    before = ok("audit NaOH")
-    _ = ok(Example.assay.arguments)
-    power_loss()
-    write_file(layout.records, contents(layout.records).replace("wine", "vine"))
-    expect ok("audit NaOH") == before
-
-    next = run_command(Example.weigh.arguments)
-    expect next.exit_code == 0 and next.stderr.contains("saved in records.torn")
-    expect contents("journal/records.torn").contains("vine")
-    expect ok("audit NaOH").starts_with(before + next.stdout)
-  })
-}
-
-test "a journal that has lost its spare file loses nothing" with scenarios {
-  layout = each(Layout.all)
-  with_history_in(layout, () => {
-    before = ok("audit NaOH")
-    remove_file(layout.spare)
-    expect run_command("audit NaOH").stdout == before
-    added = ok(Example.assay.arguments)
-    expect ok("audit NaOH").starts_with(before + added)
-  })
-}
-
-test "two reads of a journal that has lost its spare file both succeed" with scenarios {
-  with_history_in(:as_made, () => {
-    before = ok("list")
-    remove_file(Layout.as_made.spare)
-    set_disk_fault(:slow(1s))
-    readers = [start_command("list"), start_command("list")]
-    for reader in readers {
-      expect reader.wait_for_exit(1m) == 0
-      expect reader.stdout() == before
-    }
-  })
-}
-
-test "a record that's intact but doesn't fit the journal isn't passed over" with scenarios {
-  early = Entry { at: Moment.epoch(), entered: Moment.epoch(), event: :voided(6, "typo") }
-  again = Standard { name: "again", equivalent_mass: 1 }
-  damaged = "the journal is damaged: a record is repeated or out of place"
-  (misfit, reason) = each(
-    // A later build may have written it.
-    (copy "not a record".bytes, "can't replay its record 11"),
-    (bytes.encode(Record.added("NaOH", again)), damaged),
-    (bytes.encode(Record.logged("unknown", early)), damaged),
-    (bytes.encode(Record.logged("NaOH", early)), damaged),
-  )
-
-  with_history(() => {
-    main_host().run_function(() => {
-      var log = wal.open_blocking("journal", "records", _ => true)
-      log.append(misfit)
-      wal.ended(log)
-    })
-
-    expect is_unreadable(run_command("list"), reason)
-    expect is_unreadable(run_command(Example.weigh.arguments), reason)
-
-    // A journal with one file is read in another way.
-    spare = Layout.all.first_where(layout => contents(layout.records).contains("vinegar"))?.spare
-    remove_file(spare else panic("a file has the records"))
-    expect is_unreadable(run_command("list"), reason)
-  })
-}
-
-test "a journal that has lost its records doesn't pass for an empty one" with scenarios {
-  layout = each(Layout.all)
-  with_history_in(layout, () => {
-    // The spare may be one that was lost earlier, and made again.
-    if each(false, true) {
-      remove_file(layout.spare)
-      expect run_command("list").exit_code == 0
-    }
-
-    lose(layout.records)
-    for command in read_and_add_in_each_order() {
-      expect is_unreadable(run_command(command), "damaged")
-    }
-  })
-}
-
-// Removes or empties a file, in a way that a later power cut can't undo.
-fn lose(file: Str) {
-  is_removed = each(true, false)
-  main_host().run_function(() => {
-    path = system.any_path(file)
-    if is_removed { io.remove(path) } else { io.save(path, "") }
-  })
-}
-
-test "after a full disk, a journal that has lost its records is still refused" with scenarios {
-  layout = each(Layout.all)
-  with_history_in(layout, () => {
-    _ = ok(Example.weigh.arguments)
-    power_loss()
-    set_disk_fault(:full)
-    for _ in 0..2 { expect run_command(Example.assay.arguments).exit_code == 3 }
-    set_disk_fault(:ok)
-    expect contents(layout.spare).is_empty()
-
-    lose(layout.records)
-    for command in read_and_add_in_each_order() {
-      expect is_unreadable(run_command(command), "damaged")
-    }
-  })
-}
-
-test "a journal with entries that has lost both files is refused, and left as it is"
-    with scenarios {
-  with_history(() => {
-    for layout in Layout.all { lose(layout.records) }
-    before = main_host().edit_disk(disk => disk.files)
-    for command in Example.all {
-      expect is_unreadable(run_command(command.arguments), "damaged")
-    }
-
-    expect main_host().edit_disk(disk => disk.files) == before
-  })
-}
-
-test "records that are all zeros don't pass for an empty journal" with scenarios {
-  with_history_in(:as_made, () => {
-    write_file(Layout.as_made.records, List.filled(4096, u8(0)))
-    lose(Layout.as_made.spare)
-    for command in read_and_add_in_each_order() {
-      expect is_unreadable(run_command(command), "damaged")
-    }
-  })
-}
-
-test "an earlier build's journal that has only an empty spare file is refused" with scenarios {
-  with_empty_disk(() => {
-    write_file(Layout.as_made.spare, "")
-    for command in Example.all {
-      expect is_unreadable(run_command(command.arguments), "damaged")
-    }
-  })
-}
-
-test "a crash leaves a standardization whole or absent once the records have moved" with scenarios {
-  with_history_in(:moved, () => check_all_or_nothing(Example.standardize.arguments, reads: views))
-}
-
-// The built program wrote these files, for the commands in README.md. Don't make them again: they
-// stand for the journals that labs already have.
-const ordinary_journal = embed "samples/ordinary/"
 
 test "a journal that an earlier build wrote can be read and added to" with scenarios {
   with_saved_journal(ordinary_journal, () => {
@@ -1040,89 +798,6 @@ test "a blank can be entered in an earlier build's journal, and changes no earli
     assay = ok("assay NaOH wine 1035 --blank 35 --at 2026-12-04T09:00:00Z")
     expect assay.ends_with("wine: 1000 µL (read 1035, blank 35), 0.09964834 mol/L, 99.648 µmol\n")
     expect ok("audit NaOH").starts_with(before + assay)
-  })
-}
-
-test "whatever stops a write, losing a file afterward is noticed or costs no entry" with scenarios {
-  with_saved_journal(ordinary_journal, () => {
-    before = ok("audit NaOH")
-
-    // With no note that its last record is complete, the log is copied before it's added to.
-    (complete, _) = contents(Layout.as_made.records).cut_bytes("\n1662567103 =1028\n")
-    write_file(Layout.as_made.records, complete)
-    simulate(() => { _ = run_command(Example.assay.arguments) })
-
-    lose(each(Layout.all).records)
-
-    // Each command is judged by itself, since a power cut may bring back a copy of the records.
-    for _ in 0..2 {
-      audit = run_command("audit NaOH")
-      expect is_unreadable(audit, "damaged")
-        or (audit.exit_code == 0 and audit.stdout.starts_with(before))
-      added = run_command(add("NaOH"))
-      expect is_unreadable(added, "damaged")
-        or (added.exit_code == 1 and added.stderr.contains("already"))
-    }
-  })
-}
-
-// Returns a log's records, each with the empty line before it. Every record names its titrant.
-fn record_lines(saved: [u8]) -> List<List<u8>> {
-  saved.split('\n').filter(line => line.contains("NaOH")).map(line => concat(["\n", line, "\n"]))
-}
-
-test "a journal in which an entry is repeated is neither shown nor added to" with scenarios {
-  number = each(6, 4)
-  with_saved_journal(ordinary_journal, () => {
-    file = Layout.as_made.records
-    line = copy record_lines(contents(file))[number]
-    merged = contents(file).replace(line, concat([line, line]))
-    write_file(file, merged)
-
-    for command in ["list", "audit NaOH"] { expect is_unreadable(run_command(command), "damaged") }
-    for command in Example.all {
-      expect is_unreadable(run_command(command.arguments), "damaged")
-    }
-
-    expect contents(file) == merged
-  })
-}
-
-test "any record that's repeated anywhere among the others is damage" with scenarios {
-  layout = each(Layout.all)
-  with_history_in(layout, () => {
-    for command in [Example.void, :assay, :assay, :standardize, :withdraw] {
-      _ = ok(command.arguments)
-    }
-
-    saved = contents(layout.records)
-    lines = record_lines(saved)
-    expect lines.size == 15
-    for repeated in lines {
-      for previous in lines {
-        write_file(layout.records, saved.replace(previous, concat([previous, repeated])))
-        expect is_unreadable(run_command("audit NaOH"), "damaged")
-        expect is_unreadable(run_command(Example.add.arguments), "damaged")
-      }
-    }
-  })
-}
-
-test "two assays that were logged alike both stay" with scenarios {
-  with_history(() => {
-    for _ in 0..2 { _ = ok(Example.assay.arguments) }
-    expect ok("results NaOH").count("2027-01-06T09:00:00Z  wine") == 2
-  })
-}
-
-// An earlier build wrote these too. They have a standardization from replicates that disagree,
-// names that look alike, and a name, a standard, a sample and a reason that are only U+200B.
-const misleading_journal = embed "samples/misleading/"
-
-fn with_saved_journal(files: [(Str, [u8])], scene: fn()) {
-  with_empty_disk(() => {
-    for (name, saved) in files { write_file("journal/{name}", saved) }
-    scene()
   })
 }
 
@@ -1177,11 +852,6 @@ test "of names that already look alike, a refusal gives the exact one or else th
     expect run_command(add("naoh")) == refused("there's already a titrant named naoh")
     expect run_command(add("NAOH")) == looks_like("NaOH")
   })
-}
-
-fn jump_warning(previous: Str, new: Str) -> Text {
-  "titrant: WARNING: {new} mol/L differs by more than 5% from the previous {previous} mol/L. "
-    + "A mistaken standardization can be withdrawn, and a fresh batch needs a name of its own\n"
 }
 
 test "a tenfold jump is recorded with a warning, which the audit doesn't keep" with scenarios {
@@ -1299,14 +969,6 @@ test "a weighing that's entered again is refused, or gets a warning if its time 
     expect ok("list").ends_with("KOH      -      never         2\n")
     expect not ok("audit KOH").contains("WARNING")
     expect run_command("weigh KOH 512300 25060").stderr == repeat_warning(4)
-  })
-}
-
-test "of two analysts who enter one weighing at once, just one is recorded" with scenarios {
-  with_history(() => {
-    analysts = [start_command(Example.weigh.arguments), start_command(Example.weigh.arguments)]
-    expect analysts.filter_map(analyst => analyst.wait_for_exit(1m)).sorted() == [0, 1]
-    expect ok("audit NaOH").count("240400 µg") == 1
   })
 }
 
