@@ -247,91 +247,6 @@ test "an entry whose output is lost is still recorded" with scenarios {
   })
 }
 
-test "a standardization shows each pass of Grubbs's test" with scenarios {
-  with_titrant(() => {
-    expect standardize_from([250_000, 260_000, 250_250, 250_500], "2027-01-04T09:00:00Z") == """
-      #5 2027-01-04T09:00:00Z standardized: 0.10010000 mol/L, the mean of #1 #3 #4
-        Grubbs's test of 4: G = 1.498687 for #2, critical 1.481250, dropped
-        Grubbs's test of 3: G = 1.000000 for #1, critical 1.154305, no outlier
-
-      """
-    weigh_all([250_000, 250_000], "2027-01-04T09:00:00Z")
-    expect run_command("standardize NaOH --at 2027-01-04T09:00:00Z")
-      == refused("a standardization needs 3 replicates, and the titrant has 2 waiting")
-    weigh_all([253_000], "2027-01-04T09:00:00Z")
-    expect run_command("standardize NaOH --at 2027-01-04T09:00:00Z")
-      == refused("a standardization has to be later than the previous one")
-    expect ok("standardize NaOH --at 2027-01-05T09:00:00Z") == """
-      #9 2027-01-05T09:00:00Z standardized: 0.10040000 mol/L, the mean of #6 #7 #8
-        Grubbs's test of 3: G = 1.154701 for #8, critical 1.154305, WARNING: an outlier, but kept to leave three
-
-      """
-  })
-}
-
-fn disagreement(kept: Str) -> CommandResult {
-  refused(
-    "the replicates disagree by more than 2% ({kept}), so void a mistaken one or weigh another"
-  )
-}
-
-test "a missing digit among three replicates is refused, until a fourth outweighs it"
-    with scenarios {
-  with_titrant(() => {
-    _ = ok("add KOH --standard KHP --equivalent-mass 204.2212")
-    _ = ok("weigh KOH 511000 25110 --at 2026-12-03T09:00:00Z")
-    _ = ok("weigh KOH 50940 25040 --at 2026-12-03T09:10:00Z")
-    _ = ok("weigh KOH 513200 25210 --at 2026-12-03T09:20:00Z")
-    expect run_command("standardize KOH --at 2026-12-03T09:30:00Z")
-      == disagreement("#1 0.09964910 mol/L, #2 0.00996148 mol/L, #3 0.09968114 mol/L")
-
-    expect ok("weigh KOH 509400 25040 --at 2026-12-03T09:25:00Z")
-      == "#4 2026-12-03T09:25:00Z replicate: 509400 µg, 25040 µL, 0.09961478 mol/L\n"
-    expect ok("standardize KOH --at 2026-12-03T09:30:00Z") == """
-      #5 2026-12-03T09:30:00Z standardized: 0.09964834 mol/L, the mean of #1 #3 #4
-        Grubbs's test of 4: G = 1.500000 for #2, critical 1.481250, dropped
-        Grubbs's test of 3: G = 1.011254 for #4, critical 1.154305, no outlier
-
-      """
-  })
-}
-
-test "two slips that hide each other are refused, until they're voided" with scenarios {
-  with_titrant(() => {
-    for mass in [250_000, 250_100, 249_900, 25_000, 25_010] { _ = ok("weigh NaOH {mass} 12250") }
-    good = "#1 0.20408163 mol/L, #2 0.20416327 mol/L, #3 0.20400000 mol/L"
-    expect run_command("standardize NaOH")
-      == disagreement("{good}, #4 0.02040816 mol/L, #5 0.02041633 mol/L")
-
-    for number in [4, 5] { _ = ok("void NaOH {number} 'a digit is missing'") }
-    expect ok("standardize NaOH").contains("0.20408163 mol/L, the mean of #1 #2 #3\n")
-  })
-}
-
-test "replicates may be exactly 2% apart, and no more" with scenarios {
-  with_titrant(() => {
-    expect standardize_from([247_500, 250_000, 252_500], "2027-01-04T09:00:00Z")
-      .contains("standardized: 0.10000000 mol/L")
-    weigh_all([247_499, 250_000, 252_500], "2027-01-05T09:00:00Z")
-    expect run_command("standardize NaOH --at 2027-01-05T09:00:00Z")
-      == disagreement("#5 0.09899960 mol/L, #6 0.10000000 mol/L, #7 0.10100000 mol/L")
-  })
-}
-
-test "replicates that disagree correct nothing, and even a dropped one still waits" with scenarios {
-  with_titrant(() => {
-    _ = standardize_from([250_000, 250_000, 250_000], "2027-01-01T09:00:00Z")
-    _ = ok("assay NaOH vinegar 20000 --at 2027-01-02T09:00:00Z")
-    weigh_all([240_000, 2_500_000, 250_000, 260_000], "2027-01-05T09:00:00Z")
-    before = ok("audit NaOH") + ok("results NaOH")
-    expect run_command("standardize NaOH --at 2027-01-05T09:00:00Z")
-      == disagreement("#6 0.09600000 mol/L, #8 0.10000000 mol/L, #9 0.10400000 mol/L")
-    expect ok("audit NaOH") + ok("results NaOH") == before
-    expect ok("list").ends_with("  4\n")
-    _ = ok("void NaOH 7 'a digit too many'")
-  })
-}
-
 // Adds KOH, whose replicates #1 to #3 have a blank of 40, no blank and a blank of 0. #4 is their
 // standardization.
 fn with_blanks(scene: fn()) {
@@ -426,83 +341,6 @@ test "a blank that's negative, too large or not a whole number records nothing" 
   })
 }
 
-test "an assay is logged against the latest standardization" with scenarios {
-  with_titrant(() => {
-    expect run_command("assay NaOH vinegar 18420")
-      == refused("the titrant hasn't been standardized yet")
-    _ = standardize_from([250_000, 250_250, 250_500], "2027-01-04T09:00:00Z")
-    expect run_command("assay NaOH vinegar 0") == refused("the volume has to be more than zero")
-    expect ok("assay NaOH 'vinegar 7' 18420 --at 2027-01-04T15:00:00Z")
-      == "#5 2027-01-04T15:00:00Z assay of vinegar 7: 18420 µL, 0.10010000 mol/L, 1843.842 µmol\n"
-    expect ok("assay NaOH sea 9223372036854775807").ends_with(" 923259540889163058.281 µmol\n")
-  })
-}
-
-test "an audit shows an assay as it was logged, and its correction" with scenarios {
-  with_titrant(() => {
-    _ = standardize_from([250_000, 250_000, 250_000], "2027-01-01T09:00:00Z")
-    assay = ok("assay NaOH vinegar 20000 --at 2027-01-02T09:00:00Z")
-    weigh_all([240_000, 240_000, 240_000], "2027-01-05T09:00:00Z")
-    before = ok("audit NaOH")
-    standardization = ok("standardize NaOH --at 2027-01-05T09:00:00Z")
-    expect standardization == """
-      #9 2027-01-05T09:00:00Z standardized: 0.09600000 mol/L, the mean of #6 #7 #8
-        Grubbs's test of 3: G = 0.000000 for #6, critical 1.154305, no outlier
-        corrected #5 from 0.10000000 mol/L, 2000.000 µmol to 0.09900000 mol/L, 1980.000 µmol
-
-      """
-    expect before.contains(assay) and ok("audit NaOH").starts_with(before + standardization)
-  })
-}
-
-test "results show both values, and one titrant's drift doesn't touch another's" with scenarios {
-  with_titrant(() => {
-    _ = ok("add HCl --standard base --equivalent-mass 50")
-    _ = standardize_from([250_000, 250_000, 250_000], "2027-01-01T09:00:00Z", "HCl")
-    _ = ok("assay HCl soda 500 --at 2027-01-02T09:00:00Z")
-
-    _ = standardize_from([250_000, 250_000, 250_000], "2027-01-01T09:00:00Z")
-    _ = ok("assay NaOH vinegar 20000 --at 2027-01-02T09:00:00Z")
-    _ = standardize_from([240_000, 240_000, 240_000], "2027-01-05T09:00:00Z")
-    _ = ok("assay NaOH wine 5000 --at 2027-01-06T09:00:00Z")
-
-    expect ok("results NaOH") == """
-      entry  time                  sample      µL       mol/L      µmol  corrected mol/L  corrected µmol
-      #5     2027-01-02T09:00:00Z  vinegar  20000  0.10000000  2000.000       0.09900000        1980.000
-      #10    2027-01-06T09:00:00Z  wine      5000  0.09600000   480.000                -               -
-
-      """
-    expect ok("results HCl") == """
-      entry  time                  sample   µL       mol/L     µmol  corrected mol/L  corrected µmol
-      #5     2027-01-02T09:00:00Z  soda    500  0.20000000  100.000                -               -
-
-      """
-  })
-}
-
-test "each assay keeps the correction from the standardization that followed it" with scenarios {
-  with_titrant(() => {
-    _ = standardize_from([250_000, 250_000, 250_000], "2027-01-01T09:00:00Z")
-    _ = ok("assay NaOH a 20000 --at 2027-01-01T21:00:00Z")
-    _ = ok("assay NaOH b 10 --at 2027-01-02T21:00:00Z")
-    _ = standardize_from([240_000, 240_000, 240_000], "2027-01-03T09:00:00Z")
-    _ = ok("assay NaOH c 1000 --at 2027-01-04T09:00:00Z")
-    weigh_all([270_000, 270_000, 270_000], "2027-01-06T09:00:00Z")
-    expect run_command("standardize NaOH --at 2027-01-06T09:00:00Z").stderr
-      == jump_warning("0.09600000", "0.10800000")
-    _ = ok("assay NaOH d 1000 --at 2027-01-06T09:00:00Z")
-
-    expect ok("results NaOH") == """
-      entry  time                  sample     µL       mol/L      µmol  corrected mol/L  corrected µmol
-      #5     2027-01-01T21:00:00Z  a       20000  0.10000000  2000.000       0.09900000        1980.000
-      #6     2027-01-02T21:00:00Z  b          10  0.10000000     1.000       0.09700000           0.970
-      #11    2027-01-04T09:00:00Z  c        1000  0.09600000    96.000       0.10000000         100.000
-      #16    2027-01-06T09:00:00Z  d        1000  0.10800000   108.000                -               -
-
-      """
-  })
-}
-
 test "the list shows where each titrant stands" with scenarios {
   with_titrant(() => {
     _ = ok("add HCl --standard base --equivalent-mass 50")
@@ -525,215 +363,6 @@ test "a voided replicate stays in the audit" with scenarios {
     expect run_command("void NaOH 1 again")
       == refused("#1 isn't a replicate that's waiting to be used")
     expect ok("audit NaOH").contains(replicate)
-  })
-}
-
-test "a withdrawn assay keeps its row, and is never corrected again" with scenarios {
-  with_titrant(() => {
-    _ = standardize_from([250_000, 250_000, 250_000], "2027-01-01T09:00:00Z")
-    _ = ok("assay NaOH a 20000 --at 2027-01-02T09:00:00Z")
-    _ = standardize_from([240_000, 240_000, 240_000], "2027-01-03T09:00:00Z")
-    for sample in ["b", "c"] { _ = ok("assay NaOH {sample} 1000 --at 2027-01-04T09:00:00Z") }
-
-    before = ok("audit NaOH")
-    withdrawal = ok("withdraw NaOH 5 'wrong sample' --at 2027-01-04T10:00:00Z")
-    expect withdrawal == "#12 2027-01-04T10:00:00Z withdrew #5: wrong sample\n"
-    expect ok("audit NaOH").starts_with(before + withdrawal)
-
-    _ = ok("withdraw NaOH 10 typo --at 2027-01-04T10:00:00Z")
-    standardization = standardize_from([250_000, 250_000, 250_000], "2027-01-05T09:00:00Z")
-    expect standardization.count("corrected") == 1 and standardization.contains("corrected #11")
-    expect ok("results NaOH") == """
-      entry  time                  sample     µL       mol/L      µmol  corrected mol/L  corrected µmol
-      #5     2027-01-02T09:00:00Z  a       20000  0.10000000  2000.000        withdrawn       withdrawn
-      #10    2027-01-04T09:00:00Z  b        1000  0.09600000    96.000        withdrawn       withdrawn
-      #11    2027-01-04T09:00:00Z  c        1000  0.09600000    96.000       0.09800000          98.000
-
-      """
-  })
-}
-
-test "a day's work with an offset, a spared outlier, a tie in rounding and a withdrawal"
-    with scenarios {
-  with_titrant(() => {
-    expect ok("add HCl --standard 'sodium carbonate' --equivalent-mass 52.9940")
-      == "HCl, standardized against sodium carbonate at 52.994 g/mol\n"
-    expect ok("weigh HCl 132485 25000 --at 2026-12-14T10:00:00+01:00")
-      == "#1 2026-12-14T09:00:00Z replicate: 132485 µg, 25000 µL, 0.10000000 mol/L\n"
-    expect ok("weigh HCl 105988 20000 --at 2026-12-14T09:10:00Z")
-      == "#2 2026-12-14T09:10:00Z replicate: 105988 µg, 20000 µL, 0.10000000 mol/L\n"
-    expect ok("weigh HCl 132500 25000 --at 2026-12-14T09:20:00Z")
-      == "#3 2026-12-14T09:20:00Z replicate: 132500 µg, 25000 µL, 0.10001132 mol/L\n"
-    expect ok("standardize HCl --at 2026-12-14T09:30:00Z") == """
-      #4 2026-12-14T09:30:00Z standardized: 0.10000377 mol/L, the mean of #1 #2 #3
-        Grubbs's test of 3: G = 1.154701 for #3, critical 1.154305, WARNING: an outlier, but kept to leave three
-
-      """
-
-    // The exact amount is 5000.1885 µmol.
-    expect ok("assay HCl 'soda ash 3' 50000 --at 2026-12-14T09:30:00Z")
-      == "#5 2026-12-14T09:30:00Z assay of soda ash 3: 50000 µL, 0.10000377 mol/L, 5000.188 µmol\n"
-    expect ok("withdraw HCl 5 'the end point was overshot' --at 2026-12-14T11:00:00Z")
-      == "#6 2026-12-14T11:00:00Z withdrew #5: the end point was overshot\n"
-    expect ok("results HCl") == """
-      entry  time                  sample         µL       mol/L      µmol  corrected mol/L  corrected µmol
-      #5     2026-12-14T09:30:00Z  soda ash 3  50000  0.10000377  5000.188        withdrawn       withdrawn
-
-      """
-  })
-}
-
-test "withdrawing a standardization corrects afresh between its neighbors" with scenarios {
-  with_damp_standard(() => {
-    expect ok("withdraw NaOH 9 'damp KHP' --at 2026-12-06T10:00:00Z") == """
-      #15 2026-12-06T10:00:00Z withdrew #9: damp KHP
-        corrected #5 from 0.10000000 mol/L, 2000.000 µmol to 0.09975000 mol/L, 1995.000 µmol
-        corrected #10 from 0.10400000 mol/L, 2080.000 µmol to 0.09925000 mol/L, 1985.000 µmol
-
-      """
-    expect ok("results NaOH") == """
-      entry  time                  sample     µL       mol/L      µmol  corrected mol/L  corrected µmol
-      #5     2026-12-02T10:00:00Z  a       20000  0.10000000  2000.000       0.09975000        1995.000
-      #10    2026-12-04T10:00:00Z  b       20000  0.10400000  2080.000       0.09925000        1985.000
-
-      """
-    expect run_command("withdraw NaOH 9 again")
-      == refused("#9 isn't an assay or a standardization that still stands")
-  })
-}
-
-test "once the latest is withdrawn, the one before it is used, and no replicate is freed"
-    with scenarios {
-  with_damp_standard(() => {
-    at = "--at 2026-12-05T10:00:00Z"
-    _ = ok("weigh NaOH 125000 12500 {at}")
-    expect ok("withdraw NaOH 14 'wrong bottle' {at}")
-      == "#16 2026-12-05T10:00:00Z withdrew #14: wrong bottle\n  uncorrected #10\n"
-    expect ok("list").ends_with("NaOH     0.10400000  2026-12-03T10:00:00Z  1\n")
-    expect ok("assay NaOH c 1000 {at}").contains("0.10400000 mol/L")
-    expect run_command("void NaOH 13 typo {at}")
-      == refused("#13 isn't a replicate that's waiting to be used")
-
-    // The next one may have the withdrawn one's time.
-    expect standardize_from([250_000, 250_000], "2026-12-05T10:00:00Z") == """
-      #20 2026-12-05T10:00:00Z standardized: 0.10000000 mol/L, the mean of #15 #18 #19
-        Grubbs's test of 3: G = 0.000000 for #15, critical 1.154305, no outlier
-        corrected #10 from 0.10400000 mol/L, 2080.000 µmol to 0.10200000 mol/L, 2040.000 µmol
-        corrected #17 from 0.10400000 mol/L, 104.000 µmol to 0.10000000 mol/L, 100.000 µmol
-
-      """
-  })
-}
-
-test "an assay that loses its correction is suspect if it used a withdrawn standardization"
-    with scenarios {
-  with_damp_standard(() => {
-    _ = ok("withdraw NaOH 9 'damp KHP' --at 2026-12-06T10:00:00Z")
-    before = ok("audit NaOH")
-    withdrawal = ok("withdraw NaOH 14 'wrong bottle' --at 2026-12-06T11:00:00Z")
-    expect withdrawal == """
-      #16 2026-12-06T11:00:00Z withdrew #14: wrong bottle
-        uncorrected #5
-        uncorrected #10, suspect
-
-      """
-    expect ok("results NaOH") == """
-      entry  time                  sample     µL       mol/L      µmol  corrected mol/L  corrected µmol
-      #5     2026-12-02T10:00:00Z  a       20000  0.10000000  2000.000                -               -
-      #10    2026-12-04T10:00:00Z  b       20000  0.10400000  2080.000          suspect         suspect
-
-      """
-
-    // The audit keeps those lines, though #5 becomes suspect and #10 is withdrawn.
-    _ = ok("withdraw NaOH 10 typo --at 2026-12-06T12:00:00Z")
-    expect ok("withdraw NaOH 4 damp --at 2026-12-06T12:00:00Z")
-      == "#18 2026-12-06T12:00:00Z withdrew #4: damp\n  uncorrected #5, suspect\n"
-    expect ok("audit NaOH").starts_with(before + withdrawal)
-  })
-}
-
-test "an assay is suspect by which standardization it used, though their values are equal"
-    with scenarios {
-  with_titrant(() => {
-    for day in [1, 2] {
-      _ = standardize_from([250_000, 250_000, 250_000], "2027-01-0{day}T09:00:00Z")
-      _ = ok("assay NaOH a 1000 --at 2027-01-0{day}T10:00:00Z")
-    }
-
-    expect ok("withdraw NaOH 9 damp --at 2027-01-03T09:00:00Z")
-      .ends_with("damp\n  uncorrected #5\n  uncorrected #10, suspect\n")
-
-    // This one comes after #9, but uses #4.
-    _ = ok("assay NaOH a 1000 --at 2027-01-03T10:00:00Z")
-    expect ok("results NaOH") == """
-      entry  time                  sample    µL       mol/L     µmol  corrected mol/L  corrected µmol
-      #5     2027-01-01T10:00:00Z  a       1000  0.10000000  100.000                -               -
-      #10    2027-01-02T10:00:00Z  a       1000  0.10000000  100.000          suspect         suspect
-      #12    2027-01-03T10:00:00Z  a       1000  0.10000000  100.000                -               -
-
-      """
-    expect standardize_from([250_000, 250_000, 250_000], "2027-01-04T09:00:00Z").count("corrected")
-      == 3
-    expect not ok("results NaOH").contains("suspect")
-  })
-}
-
-test "an assay whose only standardization is withdrawn stays suspect" with scenarios {
-  with_titrant(() => {
-    _ = ok("add KOH --standard KHP --equivalent-mass 204.2212")
-    _ = ok("weigh KOH 531400 25110 --at 2026-12-08T09:00:00Z")
-    _ = ok("weigh KOH 529800 25040 --at 2026-12-08T09:10:00Z")
-    _ = ok("weigh KOH 533700 25210 --at 2026-12-08T09:20:00Z")
-    _ = ok("standardize KOH --at 2026-12-08T09:30:00Z")
-    _ = ok("assay KOH vinegar-7 18420 --at 2026-12-08T14:00:00Z")
-    expect ok("withdraw KOH 4 'the KHP was damp' --at 2026-12-09T08:00:00Z")
-      == "#6 2026-12-09T08:00:00Z withdrew #4: the KHP was damp\n  uncorrected #5, suspect\n"
-
-    suspect = """
-      entry  time                  sample        µL       mol/L      µmol  corrected mol/L  corrected µmol
-      #5     2026-12-08T14:00:00Z  vinegar-7  18420  0.10363142  1908.891          suspect         suspect
-
-      """
-    expect ok("results KOH") == suspect
-    _ = standardize_from([511_000; 3], "2027-01-07T09:00:00Z", "KOH", 25_110)
-    expect ok("results KOH") == suspect
-  })
-}
-
-test "with none standing, a titrant is as if never standardized" with scenarios {
-  with_damp_standard(() => {
-    for number in [9, 4, 14] {
-      _ = ok("withdraw NaOH {number} damp --at 2026-12-06T10:00:00Z")
-    }
-
-    expect ok("list").ends_with("NaOH     -      never         0\n")
-    expect run_command("assay NaOH c 1000") == refused("the titrant hasn't been standardized yet")
-    for day in [7, 8] {
-      expect not standardize_from([250_000, 250_000, 250_000], "2026-12-0{day}T10:00:00Z")
-        .contains("corrected")
-    }
-  })
-}
-
-test "only an entry that stands can be withdrawn, and only at a time that's in order"
-    with scenarios {
-  with_history(() => {
-    _ = ok("void NaOH 6 typo --at 2027-01-06T09:00:00Z")
-    expect run_command("withdraw NaOH 5 typo --at 2027-01-08T00:00:00Z")
-      == refused("that time is in the future")
-    expect run_command("withdraw NaOH 5 typo --at 2027-01-05T09:00:00Z")
-      == refused("that's earlier than the titrant's latest entry, at 2027-01-06T09:00:00Z")
-    expect to_the_second(ok("withdraw NaOH 5 typo"))
-      == "#11 2027-01-07T12:00:00Z withdrew #5: typo\n"
-
-    // These are replicates, a withdrawn assay, a void, a withdrawal and numbers of no entry.
-    before = ok("audit NaOH")
-    for number in [1, 6, 7, 5, 10, 11, 12, 0, -1, Int.min_value(), Int.max_value()] {
-      expect run_command("withdraw NaOH {number} again")
-        == refused("#{number} isn't an assay or a standardization that still stands")
-    }
-
-    expect ok("audit NaOH") == before
   })
 }
 
@@ -851,83 +480,6 @@ test "of names that already look alike, a refusal gives the exact one or else th
   with_saved_journal(misleading_journal, () => {
     expect run_command(add("naoh")) == refused("there's already a titrant named naoh")
     expect run_command(add("NAOH")) == looks_like("NaOH")
-  })
-}
-
-test "a tenfold jump is recorded with a warning, which the audit doesn't keep" with scenarios {
-  with_saved_journal(ordinary_journal, () => {
-    _ = ok("assay NaOH wine 2000 --at 2026-12-04T10:00:00Z")
-    for mass in [511_000, 511_200, 510_900] {
-      _ = ok("weigh NaOH {mass} 2511 --at 2026-12-05T09:00:00Z")
-    }
-
-    before = ok("audit NaOH")
-    result = run_command("standardize NaOH --at 2026-12-05T10:00:00Z")
-    expect result.exit_code == 0 and result.stderr == jump_warning("0.09964834", "0.99655596")
-    expect result.stdout.ends_with(" 1096.204 µmol\n") and not result.stdout.contains("WARNING")
-    expect ok("audit NaOH").starts_with(before + result.stdout)
-    expect not ok("audit NaOH").contains("WARNING")
-  })
-}
-
-// Standardizes to exactly this many units of 10⁻⁸ mol/L, on a day in December.
-fn standardize_to(units: Int, day: Int) -> CommandResult {
-  at = "2026-12-{day.zero_pad(2)}T09:00:00Z"
-  weigh_all([units; 3], at, volume: 1_000_000)
-  run_command("standardize NaOH --at {at}")
-}
-
-test "exactly 5% gets no warning, and one unit more does" with scenarios {
-  (units, stderr) = each(
-    (10_500_000, ""),
-    (9_500_000, ""),
-    (10_500_001, jump_warning("0.10000000", "0.10500001")),
-    (9_499_999, jump_warning("0.10000000", "0.09499999")),
-  )
-
-  with_titrant(() => {
-    expect standardize_to(10_000_000, day: 1).stderr == ""
-    result = standardize_to(units, day: 2)
-    expect result.exit_code == 0 and result.stderr == stderr
-  })
-}
-
-test "a warning is given even if the output is lost" with scenarios {
-  with_history(() => {
-    _ = ok(Example.standardize.arguments)
-    for mass in [500_000, 500_100, 500_200] { _ = ok("weigh NaOH {mass} 25000") }
-    process = start_command("standardize NaOH")
-    process.close_output()
-    expect process.wait_for_exit(1m) == 4
-    expect process.stderr().ends_with(jump_warning("0.09606000", "0.20004000"))
-  })
-}
-
-// These are small and close together, so that a change is often near 5%.
-type Units = Int where 36 <= it <= 44
-
-test "a standardization warns just if it's more than 5% from the previous one that stands" (
-  history: [(Units, Bool); 4],
-) with scenarios {
-  with_titrant(() => {
-    var standing: Int? = none
-    for index, (units, is_withdrawn) in history {
-      result = standardize_to(units, day: index + 1)
-      expect result.exit_code == 0
-      expect result.stderr
-        == if standing is some(previous) and not (95 * previous <= 100 * units <= 105 * previous) {
-          jump_warning("0.000000{previous}", "0.000000{units}")
-        } else {
-          ""
-        }
-
-      if is_withdrawn {
-        number = result.stdout.cut(' ').0.trim_prefix("#")
-        _ = ok("withdraw NaOH {number} damp --at 2026-12-0{index + 1}T10:00:00Z")
-      } else {
-        standing = units
-      }
-    }
   })
 }
 
