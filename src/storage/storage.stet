@@ -6,6 +6,8 @@
 // it.
 pub module
 
+part damage
+
 import bytes
 import error
 import io
@@ -19,24 +21,21 @@ const marker_name = "records.started"
 // Reads the journal, which takes only permission to read, unless it lacks one of its two files. One
 // that was never started is empty.
 pub fn load(folder: Path) -> Journal fails error.Error | io.Error {
-  var loaded = Journal()
-  if not io.exists(folder) { return loaded }
+  if not io.exists(folder) { return Journal() }
 
   shared_lock = io.lock("{folder}/", shared: true)
-  match file_count(folder) {
-    0 => refuse_if_started(folder)
+  if has_both_files(folder) { return read_log(folder) }
+  if inspect(folder) is :new { return Journal() }
 
-    // Either a crash interrupted the making of the log, or it has lost one of its two files. Only
-    // opening it tells which, by finishing the job or failing. That writes, so it can't share a
-    // turn.
-    1 => {
-      _ = take shared_lock
-      _lock = io.lock("{folder}/")
-      _ = open_log(folder, edit loaded)
-    }
-    else => loaded = read_log(folder)
-  }
+  // Either a crash interrupted the making of the log, or it has lost one of its two files. Only
+  // opening it tells which, by finishing the job or failing. That writes, so it can't share a turn,
+  // and another run may change the folder while this one waits.
+  _ = take shared_lock
+  _lock = io.lock("{folder}/")
+  prepare_to_open(folder, inspect(folder))
 
+  var loaded = Journal()
+  _ = open_log(folder, edit loaded)
   loaded
 }
 
@@ -67,10 +66,9 @@ pub fn update<E>(folder: Path, decide: fn(Journal) -> Record fails E) -> Journal
   }
 
   _lock = io.lock("{folder}/")
-  if file_count(folder) == 0 {
-    refuse_if_started(folder)
-    _ = decide(Journal())
-  }
+  condition = inspect(folder)
+  if condition is :new { _ = decide(Journal()) }
+  prepare_to_open(folder, condition)
 
   var loaded = Journal()
   var log = open_log(folder, edit loaded)
@@ -84,42 +82,28 @@ pub fn update<E>(folder: Path, decide: fn(Journal) -> Record fails E) -> Journal
 
 // Replays a log that has both of its files, and changes nothing.
 fn read_log(folder: Path) -> Journal {
-  var loaded = Journal(), has_misfit = false
-  wal.read(folder, log_name, saved => replay_noting(edit loaded, saved, edit has_misfit)) catch e {
-    fail if has_misfit { misfit() } else { e }
-  }
-
-  if loaded.titrants.is_empty() { refuse_if_started(folder) }
+  var loaded = Journal()
+  replay_log(folder, edit loaded, each_record => wal.read(folder, log_name, each_record))
   loaded
 }
 
 // Replays the log into `loaded`, which is empty, and returns it ready for appending.
 fn open_log(folder: Path, edit loaded: Journal) -> wal.BlockingLog {
-  // Opening would make a new log over files like these. It writes one byte to test each file.
-  if [0, 1].all(index => (io.stat(log_file(folder, index))?.size else 0) <= 1) {
-    refuse_if_started(folder)
+  replay_log(folder, edit loaded, each_record => wal.open_blocking(folder, log_name, each_record))
+}
 
-    // The log makes its files together, so a power cut could otherwise keep just the second.
-    make_file(folder, "{log_name}.0")
-  }
+// Makes the files that let a later run judge the folder, however opening the log is interrupted.
+fn prepare_to_open(folder: Path, condition: Condition) {
+  // The log makes its files together, so a power cut could otherwise keep just the second.
+  if condition is :new | :unfinished { make_file(folder, "{log_name}.0") }
 
-  if not io.exists(marker(folder))
-      and file_count(folder) == 2
-      and not read_log(folder).titrants.is_empty() {
-    mark_started(folder)
-  }
+  if needs_marker(folder) { mark_started(folder) }
+}
 
-  var has_misfit = false
-  log = wal.open_blocking(
-    folder,
-    log_name,
-    saved => replay_noting(edit loaded, saved, edit has_misfit),
-  ) catch e {
-    fail if has_misfit { misfit() } else { e }
-  }
-
-  if loaded.titrants.is_empty() { refuse_if_started(folder) }
-  log
+// Whether the log has records and both of its files, but no marker. Finding that out takes an extra
+// replay, but only until the marker is made.
+fn needs_marker(folder: Path) -> Bool {
+  not has_marker(folder) and has_both_files(folder) and not read_log(folder).titrants.is_empty()
 }
 
 fn mark_started(folder: Path) {
@@ -133,27 +117,11 @@ fn make_file(folder: Path, name: Str) {
   _ = io.Folder.open_to_edit(folder).open_to_write(name, mode: 0o600)
 }
 
-// This is for a folder in which no records were found. It fails if there once were some.
-fn refuse_if_started(folder: Path) {
-  // A journal may have no marker yet. But its first file is made first, so that one was lost.
-  has_only_second = io.exists(log_file(folder, 1)) and not io.exists(log_file(folder, 0))
-  if has_only_second or io.exists(marker(folder)) {
-    fail damaged("the file that held its records is missing or empty")
-  }
-}
-
-fn misfit() -> error.Error { damaged("a record is repeated or out of place") }
-
-fn damaged(how: Literal) -> error.Error {
-  error.failed("the journal is damaged: {how}. Restore a backup", :damaged, :app)
-}
-
-fn marker(folder: Path) -> Path { "{folder}/{marker_name}" }
+fn has_marker(folder: Path) -> Bool { io.exists("{folder}/{marker_name}") }
 
 fn log_file(folder: Path, index: Int) -> Path { "{folder}/{log_name}.{index}" }
 
-// Returns how many of the log's two files are there.
-fn file_count(folder: Path) -> Int { [0, 1].count(index => io.exists(log_file(folder, index))) }
+fn has_both_files(folder: Path) -> Bool { [0, 1].all(index => io.exists(log_file(folder, index))) }
 
 spec fn ends_with(loaded: Journal, record: Record) -> Bool {
   if record is :logged(name, entry) {
@@ -164,16 +132,6 @@ spec fn ends_with(loaded: Journal, record: Record) -> Bool {
 // A claim can't name the calls of a closure, but it can name this.
 fn ask<E>(loaded: Journal, decide: fn(Journal) -> Record fails E) -> Record fails E {
   decide(loaded)
-}
-
-// The log blames a later build for any record that's refused. That's only right if it can't be
-// decoded, so this notes one that can.
-fn replay_noting(edit loaded: Journal, saved: [u8], edit has_misfit: Bool) -> Bool {
-  claim replay.calls.size == 1 and replay returned result
-
-  if replay(edit loaded, saved) { return true }
-  has_misfit = bytes.try_decode<Record>(saved) is not none
-  false
 }
 
 fn replay(edit loaded: Journal, saved: [u8]) -> Bool {
