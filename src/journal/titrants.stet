@@ -2,7 +2,7 @@
 // only state that's saved, and everything else is worked out from it. Entries are numbered from 1.
 pub module
 
-part corrected, withdrawals, warnings, soundness
+part standing, corrections, suspects, withdrawals, warnings, soundness
 
 import big { is_rounded_quotient }
 import statistics/drift { Point }
@@ -124,27 +124,6 @@ fn Titrant.first_recent(self) -> Int {
 
   latest = @entries.find_last_where(entry => entry.event is :standardized(_)) else return 0
   latest + 1
-}
-
-// Returns what the latest standing standardization found.
-pub fn Titrant.current(self) -> Point? {
-  claim (result is none) == @has_no_standardization(0, @entries.size)
-  claim every position, entry in @entries {
-    if entry.event is :standardized(latest) and @is_nearest_before(position, @entries.size) {
-      result == Point { at: entry.at, concentration: latest.concentration }
-    }
-  }
-
-  @found_at(try @standardization_before(@entries.size))
-}
-
-// Returns what the standardization at this position found.
-fn Titrant.found_at(self, position: Int) -> Point {
-  require 0 <= position < @entries.size
-
-  entry = @entries[position]
-  :standardized(standardization) = entry.event else panic("that's a standardization's position")
-  Point { at: entry.at, concentration: standardization.concentration }
 }
 
 // Whether an entry between the one with this number and the position `end` voids it.
@@ -454,51 +433,6 @@ spec fn Titrant.corrects_since_previous(self, new: Standardization, at: Moment) 
       })
     }
   }
-}
-
-// Whether each standing assay between two standardizations is corrected once and in order, and
-// nothing else is. They're at these positions, and the later one, which may be new, found `next`.
-spec fn Titrant.corrects(
-  self,
-  corrections: [Correction],
-  earlier: Int,
-  later: Int,
-  next: Point,
-) -> Bool {
-  previous = @point(earlier) else return false
-  only_those = every correction in corrections {
-    earlier < correction.assay - 1 < later
-      and @is_standing_assay(correction.assay - 1)
-      and previous.at <= @entries[correction.assay - 1].at <= next.at
-      and drift.is_interpolated(
-        correction.concentration,
-        previous,
-        next,
-        @entries[correction.assay - 1].at,
-      )
-  }
-
-  all_of_them = every position in earlier + 1..later {
-    if @is_standing_assay(position) {
-      corrections.any(correction => correction.assay == position + 1)
-    }
-  }
-
-  only_those and all_of_them and every second in 0..corrections.size {
-    every first in 0..second { corrections[first].assay < corrections[second].assay }
-  }
-}
-
-fn Titrant.corrections(self, earlier: Int, later: Int, next: Point) -> List<Correction> {
-  require 0 <= earlier < later <= @entries.size
-  require @entries[earlier].at < next.at, @entries[later - 1].at <= next.at
-  claim @corrects(result, earlier, later, next)
-
-  previous = @found_at(earlier)
-  @standing_assays(earlier + 1, later).map(position => Correction {
-    assay: position + 1,
-    concentration: drift.interpolate(previous, next, @entries[position].at),
-  })
 }
 
 fn Titrant.assay(self, sample: Label, reading: Int, blank: Int?) -> Assay {

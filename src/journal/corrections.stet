@@ -1,5 +1,50 @@
-// Matches the saved corrections to their assays, for an auditor.
+// Corrections for drift: working out new ones, and finding the saved ones that are still in force.
 part of titrants
+
+fn Titrant.corrections(self, earlier: Int, later: Int, next: Point) -> List<Correction> {
+  require 0 <= earlier < later <= @entries.size
+  require @entries[earlier].at < next.at, @entries[later - 1].at <= next.at
+  claim @corrects(result, earlier, later, next)
+
+  previous = @found_at(earlier)
+  @standing_assays(earlier + 1, later).map(position => Correction {
+    assay: position + 1,
+    concentration: drift.interpolate(previous, next, @entries[position].at),
+  })
+}
+
+// Whether each standing assay between two standardizations is corrected once and in order, and
+// nothing else is. They're at these positions, and the later one, which may be new, found `next`.
+spec fn Titrant.corrects(
+  self,
+  corrections: [Correction],
+  earlier: Int,
+  later: Int,
+  next: Point,
+) -> Bool {
+  previous = @point(earlier) else return false
+  only_those = every correction in corrections {
+    earlier < correction.assay - 1 < later
+      and @is_standing_assay(correction.assay - 1)
+      and previous.at <= @entries[correction.assay - 1].at <= next.at
+      and drift.is_interpolated(
+        correction.concentration,
+        previous,
+        next,
+        @entries[correction.assay - 1].at,
+      )
+  }
+
+  all_of_them = every position in earlier + 1..later {
+    if @is_standing_assay(position) {
+      corrections.any(correction => correction.assay == position + 1)
+    }
+  }
+
+  only_those and all_of_them and every second in 0..corrections.size {
+    every first in 0..second { corrections[first].assay < corrections[second].assay }
+  }
+}
 
 // Returns each corrected concentration that's in force, by the number of its assay.
 pub fn Titrant.corrected_concentrations(self) -> Map<Int, Concentration> {
@@ -101,6 +146,19 @@ pub spec fn Titrant.is_right_for(self, position: Int, corrected: Concentration?)
   }
 }
 
+spec fn Titrant.interpolates(
+  self,
+  found: Concentration,
+  earlier: Int,
+  later: Int,
+  assay: Int,
+) -> Bool {
+  @point(earlier) is some(previous)
+    and @point(later) is some(new)
+    and @entries.get(assay) is some(entry)
+    and drift.is_interpolated(found, previous, new, entry.at)
+}
+
 // Whether each standing assay has the right correction in force, and no entry names one that's yet
 // to come. This isn't a claim on Titrant, since a saved history is replayed without being worked
 // out again.
@@ -113,26 +171,6 @@ pub spec fn Titrant.has_sound_corrections(self) -> Bool {
     (if entry.event is :withdrew(withdrawal) { withdrawal.entry <= position })
       and entry.event.corrections().all(correction => correction.assay <= position)
   }
-}
-
-// What the standardization at this position found, if there's one there.
-spec fn Titrant.point(self, position: Int) -> Point? {
-  entry = @entries.get(position) else return none
-  :standardized(standardization) = entry.event else return none
-  Point { at: entry.at, concentration: standardization.concentration }
-}
-
-spec fn Titrant.interpolates(
-  self,
-  found: Concentration,
-  earlier: Int,
-  later: Int,
-  assay: Int,
-) -> Bool {
-  @point(earlier) is some(previous)
-    and @point(later) is some(new)
-    and @entries.get(assay) is some(entry)
-    and drift.is_interpolated(found, previous, new, entry.at)
 }
 
 // A new titrant's corrections are sound, and each entry that's decided keeps them so.
