@@ -41,9 +41,7 @@ spec fn Titrant.corrects(
     }
   }
 
-  only_those and all_of_them and every second in 0..corrections.size {
-    every first in 0..second { corrections[first].assay < corrections[second].assay }
-  }
+  only_those and all_of_them and is_rising(corrections.map(each => each.assay))
 }
 
 // Returns each corrected concentration that's in force, by the number of its assay.

@@ -57,9 +57,7 @@ pub fn Titrant.waiting_replicates(self) -> List<Replicate> {
   }
 
   // They're in the order that they were weighed, so none counts twice.
-  claim every later in 0..result.size {
-    every earlier in 0..later { result[earlier].number < result[later].number }
-  }
+  claim is_rising(result.map(each => each.number))
 
   var waiting = List<Replicate>()
   for position in @first_recent()..@entries.size {
@@ -75,9 +73,7 @@ pub fn Titrant.waiting_replicates(self) -> List<Replicate> {
       if @is_waiting(number) { waiting.any(replicate => replicate.number == number) }
     }
 
-    invariant every later in 0..waiting.size {
-      every earlier in 0..later { waiting[earlier].number < waiting[later].number }
-    }
+    invariant is_rising(waiting.map(each => each.number))
 
     match @entries[position].event {
       :weighed(weighing) =>
@@ -105,9 +101,7 @@ fn Titrant.waiting_with(self, mass: Int, volume: Int) -> List<Int> {
     if @is_waiting_with(number, mass, volume) { result.has(number) }
   }
 
-  claim every later in 0..result.size {
-    every earlier in 0..later { result[earlier] < result[later] }
-  }
+  claim is_rising(result)
 
   @waiting_replicates().map(replicate => replicate.number).filter(number => {
     @entry(number).event is :weighed(weighing)

@@ -41,9 +41,7 @@ fn Titrant.standing_assays(self, start: Int, end: Int) -> List<Int> {
     if @is_standing_assay(position) { result.has(position) }
   }
 
-  claim every second in 0..result.size {
-    every first in 0..second { result[first] < result[second] }
-  }
+  claim is_rising(result)
 
   withdrawn = @withdrawn()
   var assays = List<Int>()

@@ -30,9 +30,7 @@ spec fn Titrant.lists_all_that_stood(self, numbers: [Int], position: Int) -> Boo
     if @stood_at(earlier, position) { numbers.has(earlier + 1) }
   }
 
-  only_those and all_of_them and every second in 0..numbers.size {
-    every first in 0..second { numbers[first] < numbers[second] }
-  }
+  only_those and all_of_them and is_rising(numbers)
 }
 
 // Returns the numbers of the assays whose original concentration came from one of these entries.

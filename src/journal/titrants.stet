@@ -65,3 +65,10 @@ internal fn Titrant.push(edit self, take entry: Entry) -> Bool {
 fn Titrant.can_log_at(self, at: Moment) -> Bool {
   @entries.is_empty() or @entries[@entries.size - 1].at <= at
 }
+
+// Whether the numbers are in order, and none is there twice.
+spec fn is_rising(numbers: [Int]) -> Bool {
+  every later in 0..numbers.size {
+    every earlier in 0..later { numbers[earlier] < numbers[later] }
+  }
+}

@@ -78,7 +78,5 @@ spec fn Titrant.uncorrects(self, uncorrected: [Uncorrected], withdrawn: Int) -> 
     if @affects(withdrawn, position) { uncorrected.any(each => each.assay == position + 1) }
   }
 
-  only_those and all_of_them and every second in 0..uncorrected.size {
-    every first in 0..second { uncorrected[first].assay < uncorrected[second].assay }
-  }
+  only_those and all_of_them and is_rising(uncorrected.map(each => each.assay))
 }
