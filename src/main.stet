@@ -9,7 +9,7 @@ import journal { Journal, NameError }
 import storage
 import system
 import unicode
-import journal/records { Label, NewLabel, Record, Standard }
+import journal/records { EntryNumber, Label, NewLabel, Record, Standard }
 import journal/titrants { Refusal, Request, Warning }
 import server/wal
 import statistics/grubbs
@@ -43,11 +43,12 @@ data Options {
 type Command =
   | add(titrant: NewLabel, Add)  // start a titrant's history
   | weigh(titrant: Label, micrograms: Int, microlitres: Int, Blank, When)  // record a replicate
-  | void(titrant: Label, entry: Int, reason: NewLabel, When)  // set a mistaken replicate aside
+  // set a mistaken replicate aside
+  | void(titrant: Label, entry: EntryNumber, reason: NewLabel, When)
   | standardize(titrant: Label, When)  // record the mean, and correct assays
   | assay(titrant: Label, sample: NewLabel, microlitres: Int, Blank, When)  // log an assay
   // retract an assay or a standardization
-  | withdraw(titrant: Label, entry: Int, reason: NewLabel, When)
+  | withdraw(titrant: Label, entry: EntryNumber, reason: NewLabel, When)
   | list                     // print each titrant's concentration
   | results(titrant: Label)  // print original and corrected assays
   | audit(titrant: Label)    // print every entry
@@ -191,7 +192,7 @@ fn log(folder: Path, name: Label, request: Request, when: When) -> Output {
   })
 
   titrant = updated.titrant(name)
-  Output { text: reports.describe(titrant, titrant.entries.size), warning: titrant.warning() }
+  Output { text: reports.describe(titrant, titrant.latest_number()), warning: titrant.warning() }
 }
 
 fn journal_folder(option: cli.File?) -> Path {

@@ -2,7 +2,9 @@
 import journal { Journal }
 import time
 import unicode
-import journal/records { Blanked, Correction, Entry, Standard, Standardization, Withdrawal }
+import journal/records {
+  Blanked, Correction, Entry, EntryNumber, Standard, Standardization, Withdrawal,
+}
 import journal/titrants { Refusal, Titrant, Warning }
 import statistics/drift
 import statistics/grubbs { Pass }
@@ -37,31 +39,31 @@ pub fn results(titrant: Titrant) -> Text {
 
   // Below the headings, each assay has one row, in order.
   claim before unicode.format_table(rows, _) {
-    assays = assay_positions(titrant, titrant.entries.size)
+    assays = assays_before(titrant, titrant.next_number())
     rows.size == 1 + assays.size
       and rows[0] == result_headings
-      and every index, position in assays { shows_assay(rows[index + 1], titrant, position) }
+      and every index, assay in assays { shows_assay(rows[index + 1], titrant, assay) }
   }
 
   corrected = titrant.corrected_concentrations()
   withdrawn = titrant.withdrawn()
   suspects = titrant.assays_that_used(withdrawn)
   var rows: List<List<Text>> = [result_headings]
-  for position, entry in titrant.entries {
-    invariant rows.size == 1 + assay_positions(titrant, position).size
-      and rows[0] == result_headings
-    invariant every index, assay in assay_positions(titrant, position) {
+  for number in 1..titrant.next_number() {
+    invariant rows.size == 1 + assays_before(titrant, number).size and rows[0] == result_headings
+    invariant every index, assay in assays_before(titrant, number) {
       shows_assay(rows[index + 1], titrant, assay)
     }
 
+    entry = titrant.entry(number)
     :assayed(assay) = entry.event else continue
-    var row: List<Text> = ["#{position + 1}", timestamp(entry.at), assay.sample, "{assay.volume}"]
+    var row: List<Text> = ["#{number}", timestamp(entry.at), assay.sample, "{assay.volume}"]
     row += result_cells(assay.volume, assay.concentration)
-    row += if withdrawn.has(position + 1) {
+    row += if withdrawn.has(number) {
       ["withdrawn", "withdrawn"]
-    } else if corrected.get(position + 1) is some(concentration) {
+    } else if corrected.get(number) is some(concentration) {
       result_cells(assay.volume, concentration)
-    } else if suspects.has(position + 1) {
+    } else if suspects.has(number) {
       ["suspect", "suspect"]
     } else {
       ["-", "-"]
@@ -73,39 +75,38 @@ pub fn results(titrant: Titrant) -> Text {
   unicode.format_table(rows, [:left, :left, :left, :right, :right, :right, :right, :right])
 }
 
-spec fn assay_positions(titrant: Titrant, end: Int) -> [Int] {
-  range_list(0, end).filter(position => titrant.entries.get(position)?.event is some(:assayed(_)))
+spec fn assays_before(titrant: Titrant, end: EntryNumber) -> [EntryNumber] {
+  range_list(1, end).filter(number => titrant.event(number) is some(:assayed(_)))
 }
 
-spec fn shows_assay(row: [Text], titrant: Titrant, position: Int) -> Bool {
-  entry = titrant.entries.get(position) else return false
-  :assayed(assay) = entry.event else return false
+spec fn shows_assay(row: [Text], titrant: Titrant, number: EntryNumber) -> Bool {
+  some(:assayed(assay)) = titrant.event(number) else return false
   row.size == 8
-    and row[0] == "#{position + 1}"
-    and row[1] == timestamp(entry.at)
+    and row[0] == "#{number}"
+    and row[1] == timestamp(titrant.entry(number).at)
     and row[2] == assay.sample
     and row[3] == "{assay.volume}"
     and shows_result(row[4], row[5], assay.volume, assay.concentration)
-    and shows_correction(row[6], row[7], titrant, position, assay.volume)
+    and shows_correction(row[6], row[7], titrant, number, assay.volume)
 }
 
 spec fn shows_correction(
   strength: Str,
   amount: Str,
   titrant: Titrant,
-  position: Int,
+  number: EntryNumber,
   volume: Microlitres,
 ) -> Bool {
-  if not titrant.is_standing_assay(position) {
+  if not titrant.is_standing_assay(number) {
     return strength == "withdrawn" and amount == "withdrawn"
   }
 
-  if titrant.corrected_concentrations().get(position + 1) is some(corrected) {
+  if titrant.corrected_concentrations().get(number) is some(corrected) {
     return shows_result(strength, amount, volume, corrected)
   }
 
-  is_suspect = any source in 0..position {
-    titrant.used(source, position) and titrant.is_withdrawn(source + 1, titrant.entries.size)
+  is_suspect = any source in 1..number {
+    titrant.used(source, number) and titrant.is_withdrawn(source)
   }
 
   amount == strength and strength == if is_suspect { "suspect" } else { "-" }
@@ -126,11 +127,12 @@ fn result_cells(volume: Microlitres, concentration: Concentration) -> List<Text>
 
 // Returns a titrant's whole history.
 pub fn audit(name: Str, titrant: Titrant) -> Text {
-  claim every number in 1..=titrant.entries.size { result.contains(describe(titrant, number)) }
+  claim every number in 1..titrant.next_number() { result.contains(describe(titrant, number)) }
 
   var text = heading(name, titrant.standard)
-  for position, entry in titrant.entries {
-    text.add(describe(titrant, position + 1))
+  for number in 1..titrant.next_number() {
+    text.add(describe(titrant, number))
+    entry = titrant.entry(number)
     if entry.entered != entry.at { text.add("  entered later, at {timestamp(entry.entered)}\n") }
   }
 
@@ -138,7 +140,9 @@ pub fn audit(name: Str, titrant: Titrant) -> Text {
 }
 
 // Returns the lines for the entry with this number.
-pub fn describe(titrant: Titrant, number: Int) -> Text {
+pub fn describe(titrant: Titrant, number: EntryNumber) -> Text {
+  require titrant.has_entry(number)
+
   // A replicate's line and an assay's have the entry's own net volume, reading and blank.
   claim if titrant.entry(number) is Entry { at, event: :weighed(weighing), .. } {
     result.bytes
@@ -230,6 +234,10 @@ fn describe_correction(titrant: Titrant, correction: Correction) -> Text {
     now =
       "{correction.concentration} mol/L, {micromoles(assay.volume, correction.concentration)} µmol"
     result == "  corrected #{correction.assay} from {was} to {now}\n"
+  }
+
+  if not titrant.has_entry(correction.assay) {
+    panic("an entry's number comes from its own titrant")
   }
 
   :assayed(assay) = titrant.entry(correction.assay).event else panic("a correction names an assay")

@@ -1,64 +1,68 @@
 // Corrections for drift: working out new ones, and finding the saved ones that are still in force.
 part of titrants
 
-fn Titrant.corrections(self, earlier: Int, later: Int, next: Point) -> List<Correction> {
-  require 0 <= earlier < later <= @entries.size
-  require @entries[earlier].at < next.at, @entries[later - 1].at <= next.at
+// Corrects the assays between two standardizations. The later one, which may be new, found `next`.
+fn Titrant.corrections(
+  self,
+  earlier: EntryNumber,
+  later: EntryNumber,
+  next: Point,
+) -> List<Correction> {
+  require 1 <= earlier < later <= @next_number()
+  require @entry(earlier).at < next.at, @entry(later - 1).at <= next.at
   claim @corrects(result, earlier, later, next)
 
-  previous = @found_at(earlier)
-  @standing_assays(earlier + 1, later).map(position => Correction {
-    assay: position + 1,
-    concentration: drift.interpolate(previous, next, @entries[position].at),
+  previous = @found_by(earlier)
+  @standing_assays_between(earlier, later).map(assay => Correction {
+    assay,
+    concentration: drift.interpolate(previous, next, @entry(assay).at),
   })
 }
 
-// Whether each standing assay between two standardizations is corrected once and in order, and
-// nothing else is. They're at these positions, and the later one, which may be new, found `next`.
+// Whether each standing assay between those standardizations is corrected once and in order, and
+// nothing else is.
 spec fn Titrant.corrects(
   self,
   corrections: [Correction],
-  earlier: Int,
-  later: Int,
+  earlier: EntryNumber,
+  later: EntryNumber,
   next: Point,
 ) -> Bool {
   previous = @point(earlier) else return false
   only_those = every correction in corrections {
-    earlier < correction.assay - 1 < later
-      and @is_standing_assay(correction.assay - 1)
-      and previous.at <= @entries[correction.assay - 1].at <= next.at
+    earlier < correction.assay < later
+      and @is_standing_assay(correction.assay)
+      and previous.at <= @entry(correction.assay).at <= next.at
       and drift.is_interpolated(
         correction.concentration,
         previous,
         next,
-        @entries[correction.assay - 1].at,
+        @entry(correction.assay).at,
       )
   }
 
-  all_of_them = every position in earlier + 1..later {
-    if @is_standing_assay(position) {
-      corrections.any(correction => correction.assay == position + 1)
-    }
+  all_of_them = every assay in earlier + 1..later {
+    if @is_standing_assay(assay) { corrections.any(correction => correction.assay == assay) }
   }
 
   only_those and all_of_them and is_rising(corrections.map(each => each.assay))
 }
 
 // Returns each corrected concentration that's in force, by the number of its assay.
-pub fn Titrant.corrected_concentrations(self) -> Map<Int, Concentration> {
+pub fn Titrant.corrected_concentrations(self) -> Map<EntryNumber, Concentration> {
   // The values are the ones that were saved, and no correction is missed.
-  claim every number: Int { result.get(number) == in_force(@entries, number) }
+  claim every number: EntryNumber { result.get(number) == in_force(@entries, number) }
 
-  claim every position in 0..@entries.size {
-    if @has_sound_corrections() and @is_standing_assay(position) {
-      @is_right_for(position, result.get(position + 1))
+  claim every assay in 1..@next_number() {
+    if @has_sound_corrections() and @is_standing_assay(assay) {
+      @is_right_for(assay, result.get(assay))
     }
   }
 
-  var corrected = Map<Int, Concentration>()
-  for position, entry in @entries {
-    invariant every number: Int {
-      corrected.get(number) == in_force(@entries[..position], number)
+  var corrected = Map<EntryNumber, Concentration>()
+  for done, entry in @entries {
+    invariant every number: EntryNumber {
+      corrected.get(number) == in_force(@entries[..done], number)
     }
 
     revise(edit corrected, entry.event)
@@ -67,15 +71,15 @@ pub fn Titrant.corrected_concentrations(self) -> Map<Int, Concentration> {
   corrected
 }
 
-fn revise(edit corrected: Map<Int, Concentration>, event: Event) {
-  claim every number: Int {
+fn revise(edit corrected: Map<EntryNumber, Concentration>, event: Event) {
+  claim every number: EntryNumber {
     corrected.get(number) == revised(event, number, (old corrected).get(number))
   }
 
   if event is :withdrew(withdrawal) {
     _ = corrected.swap_remove(withdrawal.entry)
     for index, each in withdrawal.uncorrected {
-      invariant every number: Int {
+      invariant every number: EntryNumber {
         corrected.get(number)
           == if number == withdrawal.entry
               or withdrawal.uncorrected[..index].any(done => done.assay == number) {
@@ -92,7 +96,7 @@ fn revise(edit corrected: Map<Int, Concentration>, event: Event) {
   spec left = corrected
   corrections = event.corrections()
   for index, correction in corrections {
-    invariant every number: Int {
+    invariant every number: EntryNumber {
       corrected.get(number) == (last_for(corrections[..index], number) else left.get(number))
     }
 
@@ -101,19 +105,19 @@ fn revise(edit corrected: Map<Int, Concentration>, event: Event) {
 }
 
 // The latest correction that was saved for an assay, unless a withdrawal has since ended it.
-spec fn in_force(entries: [Entry], assay: Int) -> Concentration? {
+spec fn in_force(entries: [Entry], assay: EntryNumber) -> Concentration? {
   latest = entries.last() else return none
   revised(latest.event, assay, in_force(entries[..entries.size - 1], assay))
 }
 
 // An assay's correction after this event, given the one that it had before.
-spec fn revised(event: Event, assay: Int, before: Concentration?) -> Concentration? {
+spec fn revised(event: Event, assay: EntryNumber, before: Concentration?) -> Concentration? {
   is_ended = event is :withdrew(withdrawal)
     and (withdrawal.entry == assay or withdrawal.uncorrected.any(each => each.assay == assay))
   last_for(event.corrections(), assay) else if is_ended { none } else { before }
 }
 
-spec fn last_for(corrections: [Correction], assay: Int) -> Concentration? {
+spec fn last_for(corrections: [Correction], assay: EntryNumber) -> Concentration? {
   claim if result is some(concentration) {
     corrections.any(each => each.assay == assay and each.concentration == concentration)
   } else {
@@ -128,17 +132,17 @@ spec fn last_for(corrections: [Correction], assay: Int) -> Concentration? {
   }
 }
 
-// Whether `corrected` is what an auditor should see beside the standing assay at this position: the
-// interpolation between the nearest standing standardizations, or nothing if either is missing.
-pub spec fn Titrant.is_right_for(self, position: Int, corrected: Concentration?) -> Bool {
-  if @has_no_standardization(0, position) or @has_no_standardization(position + 1, @entries.size) {
+// Whether `corrected` is what an auditor should see beside this standing assay: the interpolation
+// between the nearest standing standardizations, or nothing if either is missing.
+pub spec fn Titrant.is_right_for(self, assay: EntryNumber, corrected: Concentration?) -> Bool {
+  if @no_standardization_stands_before(assay) or @no_standardization_stands_after(assay) {
     return corrected is none
   }
 
-  every later in position + 1..@entries.size {
-    every earlier in 0..position {
-      if @is_nearest_before(earlier, position) and @is_nearest_after(later, position) {
-        corrected is some(found) and @interpolates(found, earlier, later, position)
+  every later in assay + 1..@next_number() {
+    every earlier in 1..assay {
+      if @is_nearest_before(earlier, assay) and @is_nearest_after(later, assay) {
+        corrected is some(found) and @interpolates(found, earlier, later, assay)
       }
     }
   }
@@ -147,27 +151,27 @@ pub spec fn Titrant.is_right_for(self, position: Int, corrected: Concentration?)
 spec fn Titrant.interpolates(
   self,
   found: Concentration,
-  earlier: Int,
-  later: Int,
-  assay: Int,
+  earlier: EntryNumber,
+  later: EntryNumber,
+  assay: EntryNumber,
 ) -> Bool {
   @point(earlier) is some(previous)
     and @point(later) is some(new)
-    and @entries.get(assay) is some(entry)
-    and drift.is_interpolated(found, previous, new, entry.at)
+    and @event(assay) is not none
+    and drift.is_interpolated(found, previous, new, @entry(assay).at)
 }
 
 // Whether each standing assay has the right correction in force, and no entry names one that's yet
 // to come. This isn't a claim on Titrant, since a saved history is replayed without being worked
 // out again.
 pub spec fn Titrant.has_sound_corrections(self) -> Bool {
-  are_right = every position in 0..@entries.size {
-    if @is_standing_assay(position) { @is_right_for(position, in_force(@entries, position + 1)) }
+  are_right = every assay in 1..@next_number() {
+    if @is_standing_assay(assay) { @is_right_for(assay, in_force(@entries, assay)) }
   }
 
-  are_right and every position, entry in @entries {
-    (if entry.event is :withdrew(withdrawal) { withdrawal.entry <= position })
-      and entry.event.corrections().all(correction => correction.assay <= position)
+  are_right and every number in 1..@next_number() {
+    (if @event(number) is some(:withdrew(withdrawal)) { withdrawal.entry < number })
+      and @entry(number).event.corrections().all(correction => correction.assay < number)
   }
 }
 

@@ -335,7 +335,7 @@ fn Model.expect_same(self, titrant: Titrant) {
     == @waiting
   expect corrected.size == @assays.count(assay => @corrected(assay) is not none)
   for assay in @assays {
-    expect titrant.entries[assay.number - 1].event is :assayed(logged)
+    expect titrant.entry(assay.number).event is :assayed(logged)
       and logged.concentration.units == assay.used.mean
     expect corrected.get(assay.number)?.units == @corrected(assay)
     expect withdrawn.has(assay.number) != assay.stands

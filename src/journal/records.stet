@@ -22,6 +22,10 @@ pub fn is_visible(text: Str) -> Bool {
   text.chars.any(each => not each.is_space() and not unicode.is_default_ignorable(each))
 }
 
+// An analyst and the code both know an entry by its number, which counts from 1 for each titrant.
+// This may be any Int, since a request can give a number that no entry has.
+pub type EntryNumber = Int
+
 // A primary standard, such as potassium hydrogen phthalate.
 pub data Standard { name: Label, equivalent_mass: EquivalentMass }
 
@@ -45,7 +49,7 @@ pub data Assay {
 }
 
 // The concentration that an assay should have used. The assay's own entry stays as it was.
-pub data Correction { assay: Int, concentration: Concentration }
+pub data Correction { assay: EntryNumber, concentration: Concentration }
 
 // Its replicates and assays are known by the numbers of their entries.
 pub data Standardization {
@@ -56,12 +60,12 @@ pub data Standardization {
 
 // An assay that's left with no correction. It's suspect if the standardization that it used was
 // withdrawn, by this entry or an earlier one.
-pub data Uncorrected { assay: Int, is_suspect: Bool }
+pub data Uncorrected { assay: EntryNumber, is_suspect: Bool }
 
-// `entry` is the number of the entry that no longer stands. The assays that this affects are either
-// all corrected afresh or all left uncorrected, so at most one of the lists has any.
+// `entry` is the one that no longer stands. The assays that this affects are either all corrected
+// afresh or all left uncorrected, so at most one of the lists has any.
 pub data Withdrawal {
-  entry: Int,
+  entry: EntryNumber,
   reason: Label,
   corrections: List<Correction>,
   uncorrected: List<Uncorrected>,
@@ -71,7 +75,7 @@ pub type Event =
   | weighed(Weighing)
   | standardized(Standardization)
   | assayed(Assay)
-  | voided(replicate: Int, reason: Label)
+  | voided(replicate: EntryNumber, reason: Label)
   | withdrew(Withdrawal)
 
 pub fn Event.corrections(self) -> [Correction] {

@@ -14,45 +14,48 @@ fn Titrant.weigh(self, micrograms: Int, reading: Int, blank: Int?) -> Weighing {
   Weighing { mass, volume, blanked, concentration }
 }
 
-// Whether the entry at this position came after the latest standardization, if there is one. A
-// withdrawn one counts here, since its replicates stay used.
-spec fn Titrant.is_recent(self, position: Int) -> Bool {
-  0 <= position < @entries.size
-    and every later in position..@entries.size { @entries[later].event is not :standardized(_) }
+// Whether this entry came after the latest standardization, if there is one. A withdrawn one counts
+// here, since its replicates stay used.
+spec fn Titrant.is_recent(self, number: EntryNumber) -> Bool {
+  1 <= number < @next_number()
+    and every later in number..@next_number() { @event(later) is not some(:standardized(_)) }
 }
 
-// Returns the position that follows the latest standardization, or 0 if there's none.
-fn Titrant.first_recent(self) -> Int {
-  claim every position in 0..@entries.size { @is_recent(position) == (position >= result) }
+// Returns the number that follows the latest standardization's, or 1 if there's none.
+fn Titrant.first_recent(self) -> EntryNumber {
+  claim every number in 1..@next_number() { @is_recent(number) == (number >= result) }
 
-  latest = @entries.find_last_where(entry => entry.event is :standardized(_)) else return 0
-  latest + 1
+  for number in reverse 1..@next_number() {
+    if @entry(number).event is :standardized(_) { return number + 1 }
+  }
+
+  1
 }
 
-// Whether an entry between the one with this number and the position `end` voids it.
-spec fn Titrant.is_voided(self, number: Int, end: Int) -> Bool {
-  any later, entry in @entries {
-    number <= later < end and entry.event is :voided(voided, _) and voided == number
+// Whether an entry between this one and `end` voids it.
+spec fn Titrant.is_voided_before(self, number: EntryNumber, end: EntryNumber) -> Bool {
+  any later in number + 1..end {
+    @event(later) is some(:voided(voided, _)) and voided == number
   }
 }
 
-// Whether this is the number of a replicate that hasn't been used or voided.
-spec fn Titrant.is_waiting(self, number: Int) -> Bool {
-  @is_recent(number - 1)
-    and @entries[number - 1].event is :weighed(_)
-    and not @is_voided(number, @entries.size)
+// Whether this is a replicate that hasn't been used or voided.
+spec fn Titrant.is_waiting(self, number: EntryNumber) -> Bool {
+  @is_recent(number)
+    and @event(number) is some(:weighed(_))
+    and not @is_voided_before(number, @next_number())
 }
 
 // Returns the replicates that the next standardization will use.
 pub fn Titrant.waiting_replicates(self) -> List<Replicate> {
   claim every replicate in result {
     @is_waiting(replicate.number)
-      and @entries[replicate.number - 1].event is :weighed(weighing)
+      and @event(replicate.number) is some(:weighed(weighing))
       and replicate.concentration == weighing.concentration
   }
 
   // None is left out.
-  claim every number in 1..=@entries.size {
+  claim every number in 1..@next_number() {
     if @is_waiting(number) { result.any(replicate => replicate.number == number) }
   }
 
@@ -60,25 +63,25 @@ pub fn Titrant.waiting_replicates(self) -> List<Replicate> {
   claim is_rising(result.map(each => each.number))
 
   var waiting = List<Replicate>()
-  for position in @first_recent()..@entries.size {
+  for number in @first_recent()..@next_number() {
     invariant every replicate in waiting {
-      replicate.number <= position
-        and @is_recent(replicate.number - 1)
-        and @entries[replicate.number - 1].event is :weighed(weighing)
+      replicate.number < number
+        and @is_recent(replicate.number)
+        and @event(replicate.number) is some(:weighed(weighing))
         and replicate.concentration == weighing.concentration
-        and not @is_voided(replicate.number, position)
+        and not @is_voided_before(replicate.number, number)
     }
 
-    invariant every number in 1..=position {
-      if @is_waiting(number) { waiting.any(replicate => replicate.number == number) }
+    invariant every earlier in 1..number {
+      if @is_waiting(earlier) { waiting.any(replicate => replicate.number == earlier) }
     }
 
     invariant is_rising(waiting.map(each => each.number))
 
-    match @entries[position].event {
+    match @entry(number).event {
       :weighed(weighing) =>
-        waiting.push(Replicate { number: position + 1, concentration: weighing.concentration })
-      :voided(number, _) => waiting.retain(replicate => replicate.number != number)
+        waiting.push(Replicate { number, concentration: weighing.concentration })
+      :voided(voided, _) => waiting.retain(replicate => replicate.number != voided)
       :standardized(_) | :assayed(_) | :withdrew(_) => {}
     }
   }
@@ -86,18 +89,18 @@ pub fn Titrant.waiting_replicates(self) -> List<Replicate> {
   waiting
 }
 
-// Whether this is the number of a waiting replicate with this mass and net volume.
-spec fn Titrant.is_waiting_with(self, number: Int, mass: Int, volume: Int) -> Bool {
+// Whether this is a waiting replicate with this mass and net volume.
+spec fn Titrant.is_waiting_with(self, number: EntryNumber, mass: Int, volume: Int) -> Bool {
   @is_waiting(number)
-    and @entries[number - 1].event is :weighed(weighing)
+    and @event(number) is some(:weighed(weighing))
     and Int(weighing.mass) == mass
     and Int(weighing.volume) == volume
 }
 
-// Returns the numbers of the waiting replicates that have this mass and net volume, in order.
-fn Titrant.waiting_with(self, mass: Int, volume: Int) -> List<Int> {
+// Returns the waiting replicates that have this mass and net volume, in order.
+fn Titrant.waiting_with(self, mass: Int, volume: Int) -> List<EntryNumber> {
   claim every number in result { @is_waiting_with(number, mass, volume) }
-  claim every number in 1..=@entries.size {
+  claim every number in 1..@next_number() {
     if @is_waiting_with(number, mass, volume) { result.has(number) }
   }
 
@@ -110,17 +113,23 @@ fn Titrant.waiting_with(self, mass: Int, volume: Int) -> List<Int> {
   })
 }
 
-spec fn Titrant.is_repeated_by(self, number: Int, mass: Int, volume: Int, at: Moment) -> Bool {
-  @is_waiting_with(number, mass, volume) and @entries[number - 1].at == at
+spec fn Titrant.is_repeated_by(
+  self,
+  number: EntryNumber,
+  mass: Int,
+  volume: Int,
+  at: Moment,
+) -> Bool {
+  @is_waiting_with(number, mass, volume) and @entry(number).at == at
 }
 
-// Returns the number of a waiting replicate that the request would enter again.
-fn Titrant.repeated_by(self, request: Request, at: Moment) -> Int? {
+// Returns a waiting replicate that the request would enter again.
+fn Titrant.repeated_by(self, request: Request, at: Moment) -> EntryNumber? {
   claim if request is :weigh(mass, reading, blank) and 0 <= (blank else 0) < reading {
     if result is some(number) {
       @is_repeated_by(number, mass, reading - (blank else 0), at)
     } else {
-      every number in 1..=@entries.size {
+      every number in 1..@next_number() {
         not @is_repeated_by(number, mass, reading - (blank else 0), at)
       }
     }

@@ -6,8 +6,8 @@ pub type Request =
   | weigh(mass: Int, reading: Int, blank: Int?)
   | standardize
   | assay(sample: Label, reading: Int, blank: Int?)
-  | void(replicate: Int, reason: Label)
-  | withdraw(entry: Int, reason: Label)
+  | void(replicate: EntryNumber, reason: Label)
+  | withdraw(entry: EntryNumber, reason: Label)
 
 pub type Refusal =
   | mass_not_positive
@@ -15,9 +15,9 @@ pub type Refusal =
   | blank_negative
   | blank_not_below_reading
   | concentration_out_of_range
-  | repeated(replicate: Int)
-  | not_waiting(replicate: Int)
-  | not_standing(entry: Int)
+  | repeated(replicate: EntryNumber)
+  | not_waiting(replicate: EntryNumber)
+  | not_standing(entry: EntryNumber)
   | too_few_replicates(Int)
   | same_time_as_previous
   | replicates_disagree(kept: List<Replicate>)
@@ -32,12 +32,11 @@ pub spec fn Titrant.allows(self, request: Request, at: Moment, now: Moment) -> B
     :weigh(mass, reading, blank) => mass > 0
       and 0 <= (blank else 0) < reading
       and titration.is_in_range(mass, reading - (blank else 0), @standard.equivalent_mass)
-      and every number in 1..=@entries.size {
+      and every number in 1..@next_number() {
         not @is_repeated_by(number, mass, reading - (blank else 0), at)
       }
     :void(number, _) => @is_waiting(number)
-    :withdraw(number, _) =>
-      @is_standing_assay(number - 1) or @is_standing_standardization(number - 1)
+    :withdraw(number, _) => @is_standing_assay(number) or @is_standing_standardization(number)
     :assay(_, reading, blank) => 0 <= (blank else 0) < reading and @current() is not none
     :standardize => @waiting_replicates().size >= 3
       and (if @current() is some(previous) { previous.at < at })
@@ -73,9 +72,9 @@ pub fn Titrant.decide(self, request: Request, at: Moment, now: Moment) -> Entry 
 
   // One weighing never counts as two replicates.
   claim if succeeds and result.event is :weighed(new) {
-    every position, entry in @entries {
-      if entry.at == result.at {
-        not @is_waiting_with(position + 1, Int(new.mass), Int(new.volume))
+    every number in 1..@next_number() {
+      if @entry(number).at == result.at {
+        not @is_waiting_with(number, Int(new.mass), Int(new.volume))
       }
     }
   }
@@ -132,7 +131,7 @@ pub fn Titrant.decide(self, request: Request, at: Moment, now: Moment) -> Entry 
   if @repeated_by(request, at) is some(number) { fail Refusal.repeated(number) }
   if at > now { fail Refusal.in_future }
   if not @can_log_at(at) {
-    fail Refusal.before_latest_entry(@entries[@entries.size - 1].at)
+    fail Refusal.before_latest_entry(@entry(@latest_number()).at)
   }
 
   event: Event = match request {

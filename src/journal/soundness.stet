@@ -6,8 +6,7 @@ spec fn Titrant.is_right_next(self, entry: Entry) -> Bool {
   match entry.event {
     :standardized(new) => @corrects_since_previous(new, entry.at)
     :withdrew(withdrawal) => @has_right_effects(withdrawal)
-      and (@is_standing_assay(withdrawal.entry - 1)
-        or @is_standing_standardization(withdrawal.entry - 1))
+      and (@is_standing_assay(withdrawal.entry) or @is_standing_standardization(withdrawal.entry))
     :weighed(_) | :assayed(_) | :voided(_, _) => true
   }
 }
@@ -16,8 +15,8 @@ spec fn Titrant.is_followed_by(self, entry: Entry, next: Titrant) -> Bool {
   @has_sound_corrections() and @is_right_next(entry) and next.entries == @entries + [entry]
 }
 
-spec fn withdraws(entry: Entry, position: Int) -> Bool {
-  entry.event is :withdrew(withdrawal) and withdrawal.entry == position + 1
+spec fn withdraws(entry: Entry, number: EntryNumber) -> Bool {
+  entry.event is :withdrew(withdrawal) and withdrawal.entry == number
 }
 
 proof fn right_entry_keeps_corrections_sound(was: Titrant, next: Titrant, entry: Entry) {
@@ -25,75 +24,72 @@ proof fn right_entry_keeps_corrections_sound(was: Titrant, next: Titrant, entry:
   claim next.has_sound_corrections()
 
   names_only_earlier_entries(was, next, entry)
-  prove every position in 0..next.entries.size {
-    if next.is_standing_assay(position) {
-      next.is_right_for(position, in_force(next.entries, position + 1))
-    }
+  prove every assay in 1..next.next_number() {
+    if next.is_standing_assay(assay) { next.is_right_for(assay, in_force(next.entries, assay)) }
   } by {
-    assay_stays_right(was, next, entry, position)
+    assay_stays_right(was, next, entry, assay)
   }
 }
 
-proof fn nearest_exists_before(titrant: Titrant, position: Int) {
-  require 0 <= position
-  claim titrant.has_no_standardization(0, position)
-    or any earlier in 0..position { titrant.is_nearest_before(earlier, position) }
+proof fn nearest_exists_before(titrant: Titrant, number: EntryNumber) {
+  require 1 <= number
+  claim titrant.no_standardization_stands_before(number)
+    or any earlier in 1..number { titrant.is_nearest_before(earlier, number) }
 
-  if position > 0 {
-    nearest_exists_before(titrant, position - 1)
-    prove if titrant.is_standing_standardization(position - 1) {
-      titrant.is_nearest_before(position - 1, position)
+  if number > 1 {
+    nearest_exists_before(titrant, number - 1)
+    prove if titrant.is_standing_standardization(number - 1) {
+      titrant.is_nearest_before(number - 1, number)
     }
   }
 }
 
-proof fn nearest_exists_after(titrant: Titrant, position: Int) {
-  require 0 <= position < titrant.entries.size
-  decreases titrant.entries.size - position
-  claim titrant.has_no_standardization(position + 1, titrant.entries.size)
-    or any later in 0..titrant.entries.size { titrant.is_nearest_after(later, position) }
+proof fn nearest_exists_after(titrant: Titrant, number: EntryNumber) {
+  require 1 <= number < titrant.next_number()
+  decreases titrant.next_number() - number
+  claim titrant.no_standardization_stands_after(number)
+    or any later in 1..titrant.next_number() { titrant.is_nearest_after(later, number) }
 
-  if position + 1 < titrant.entries.size {
-    nearest_exists_after(titrant, position + 1)
-    prove if titrant.is_standing_standardization(position + 1) {
-      titrant.is_nearest_after(position + 1, position)
+  if number + 1 < titrant.next_number() {
+    nearest_exists_after(titrant, number + 1)
+    prove if titrant.is_standing_standardization(number + 1) {
+      titrant.is_nearest_after(number + 1, number)
     }
   }
 }
 
 proof fn names_only_earlier_entries(was: Titrant, next: Titrant, entry: Entry) {
   require was.is_followed_by(entry, next)
-  claim entry.event.corrections().all(correction => correction.assay <= was.entries.size)
+  claim entry.event.corrections().all(correction => correction.assay < was.next_number())
 
-  nearest_exists_before(was, was.entries.size)
+  nearest_exists_before(was, was.next_number())
   if entry.event is :withdrew(withdrawal) {
-    nearest_exists_before(was, withdrawal.entry - 1)
-    nearest_exists_after(was, withdrawal.entry - 1)
+    nearest_exists_before(was, withdrawal.entry)
+    nearest_exists_after(was, withdrawal.entry)
   }
 }
 
 // An entry only changes whether the one that it withdraws stands.
 proof fn what_stands_after(was: Titrant, next: Titrant, entry: Entry) {
   require was.is_followed_by(entry, next)
-  claim every position in 0..was.entries.size {
-    next.is_standing_standardization(position)
-        == (was.is_standing_standardization(position) and not withdraws(entry, position))
-      and next.is_standing_assay(position)
-        == (was.is_standing_assay(position) and not withdraws(entry, position))
-      and next.point(position) == was.point(position)
+  claim every number in 1..was.next_number() {
+    next.is_standing_standardization(number)
+        == (was.is_standing_standardization(number) and not withdraws(entry, number))
+      and next.is_standing_assay(number)
+        == (was.is_standing_assay(number) and not withdraws(entry, number))
+      and next.point(number) == was.point(number)
   }
 
-  claim next.is_standing_standardization(was.entries.size) == (entry.event is :standardized(_))
+  claim next.is_standing_standardization(was.next_number()) == (entry.event is :standardized(_))
 
-  prove next.entries[was.entries.size] == entry
-  prove every position in 0..was.entries.size { next.entries[position] == was.entries[position] }
-  prove every position in 0..=was.entries.size {
-    next.is_withdrawn(position + 1, next.entries.size)
-      == (was.is_withdrawn(position + 1, was.entries.size) or withdraws(entry, position))
+  prove next.entry(was.next_number()) == entry
+  prove every number in 1..was.next_number() { next.entry(number) == was.entry(number) }
+  prove every number in 1..=was.next_number() {
+    next.is_withdrawn(number) == (was.is_withdrawn(number) or withdraws(entry, number))
   }
 }
 
-proof fn unnamed_assay_is_uncorrected(entries: [Entry], assay: Int) {
+proof fn unnamed_assay_is_uncorrected(entries: [Entry], assay: EntryNumber) {
   require every entry in entries { entry.event.corrections().all(each => each.assay != assay) }
   claim in_force(entries, assay) is none
 
@@ -102,26 +98,26 @@ proof fn unnamed_assay_is_uncorrected(entries: [Entry], assay: Int) {
   }
 }
 
-proof fn assay_stays_right(was: Titrant, next: Titrant, entry: Entry, position: Int) {
-  require was.is_followed_by(entry, next), next.is_standing_assay(position)
-  claim next.is_right_for(position, in_force(next.entries, position + 1))
+proof fn assay_stays_right(was: Titrant, next: Titrant, entry: Entry, assay: EntryNumber) {
+  require was.is_followed_by(entry, next), next.is_standing_assay(assay)
+  claim next.is_right_for(assay, in_force(next.entries, assay))
 
   what_stands_after(was, next, entry)
-  spec before = in_force(was.entries, position + 1)
+  spec before = in_force(was.entries, assay)
   prove next.entries[..was.entries.size] == was.entries
-  prove in_force(next.entries, position + 1) == revised(entry.event, position + 1, before)
-  if position == was.entries.size {
-    unnamed_assay_is_uncorrected(was.entries, position + 1)
+  prove in_force(next.entries, assay) == revised(entry.event, assay, before)
+  if assay == was.next_number() {
+    unnamed_assay_is_uncorrected(was.entries, assay)
   } else {
-    prove was.is_standing_assay(position) and was.is_right_for(position, before)
+    prove was.is_standing_assay(assay) and was.is_right_for(assay, before)
     if entry.event is :standardized(new) {
-      after_standardizing(was, next, entry, new, position, before)
+      after_standardizing(was, next, entry, new, assay, before)
     } else if entry.event is :withdrew(withdrawal)
-        and was.is_standing_standardization(withdrawal.entry - 1) {
-      after_withdrawing(was, next, entry, withdrawal, position, before)
+        and was.is_standing_standardization(withdrawal.entry) {
+      after_withdrawing(was, next, entry, withdrawal, assay, before)
     } else {
-      prove revised(entry.event, position + 1, before) == before
-      same_neighbors(was, next, entry, position, before)
+      prove revised(entry.event, assay, before) == before
+      same_neighbors(was, next, entry, assay, before)
     }
   }
 }
@@ -131,44 +127,42 @@ proof fn same_neighbors(
   was: Titrant,
   next: Titrant,
   entry: Entry,
-  position: Int,
+  assay: EntryNumber,
   before: Concentration?,
 ) {
   require was.is_followed_by(entry, next),
-    was.is_standing_assay(position),
-    was.is_right_for(position, before)
-  require entry.event is not :standardized(_)
-    or not was.has_no_standardization(position + 1, was.entries.size)
+    was.is_standing_assay(assay),
+    was.is_right_for(assay, before)
+  require entry.event is not :standardized(_) or not was.no_standardization_stands_after(assay)
   require if entry.event is :withdrew(withdrawal)
-      and was.is_standing_standardization(withdrawal.entry - 1) {
-    not was.affects(withdrawal.entry - 1, position)
+      and was.is_standing_standardization(withdrawal.entry) {
+    not was.affects(withdrawal.entry, assay)
   }
 
-  claim next.is_right_for(position, before)
+  claim next.is_right_for(assay, before)
 
   what_stands_after(was, next, entry)
-  nearest_exists_before(was, position)
-  nearest_exists_after(was, position)
-  prove every earlier in 0..position {
-    if was.is_nearest_before(earlier, position) { next.is_nearest_before(earlier, position) }
+  nearest_exists_before(was, assay)
+  nearest_exists_after(was, assay)
+  prove every earlier in 1..assay {
+    if was.is_nearest_before(earlier, assay) { next.is_nearest_before(earlier, assay) }
   }
 
-  prove every later in 0..was.entries.size {
-    if was.is_nearest_after(later, position) { next.is_nearest_after(later, position) }
+  prove every later in 1..was.next_number() {
+    if was.is_nearest_after(later, assay) { next.is_nearest_after(later, assay) }
   }
 
-  prove was.has_no_standardization(0, position) == next.has_no_standardization(0, position)
-  prove was.has_no_standardization(position + 1, was.entries.size)
-    == next.has_no_standardization(position + 1, next.entries.size)
-  prove every earlier in 0..position {
-    if next.is_nearest_before(earlier, position) { was.is_nearest_before(earlier, position) }
+  prove was.no_standardization_stands_before(assay) == next.no_standardization_stands_before(assay)
+  prove was.no_standardization_stands_after(assay) == next.no_standardization_stands_after(assay)
+  prove every earlier in 1..assay {
+    if next.is_nearest_before(earlier, assay) { was.is_nearest_before(earlier, assay) }
   }
 
-  prove every later in 0..next.entries.size {
-    if next.is_nearest_after(later, position) { was.is_nearest_after(later, position) }
+  prove every later in 1..next.next_number() {
+    if next.is_nearest_after(later, assay) { was.is_nearest_after(later, assay) }
   }
 
-  prove next.entries[position] == was.entries[position]
+  prove next.entry(assay) == was.entry(assay)
 }
 
 // A correction is right if it was made between the assay's neighbors.
@@ -176,21 +170,20 @@ proof fn corrected_between(
   was: Titrant,
   next: Titrant,
   entry: Entry,
-  position: Int,
-  earlier: Int,
-  later: Int,
+  assay: EntryNumber,
+  earlier: EntryNumber,
+  later: EntryNumber,
   point: Point,
   before: Concentration?,
 ) {
-  require next.entries == was.entries + [entry], was.is_standing_assay(position)
-  require next.is_nearest_before(earlier, position), next.is_nearest_after(later, position)
+  require next.entries == was.entries + [entry], was.is_standing_assay(assay)
+  require next.is_nearest_before(earlier, assay), next.is_nearest_after(later, assay)
   require next.point(later) == point, was.corrects(entry.event.corrections(), earlier, later, point)
-  claim next.is_right_for(position, revised(entry.event, position + 1, before))
+  claim next.is_right_for(assay, revised(entry.event, assay, before))
 
-  prove next.entries[position] == was.entries[position]
-    and next.point(earlier) == was.point(earlier)
-  prove last_for(entry.event.corrections(), position + 1) is some(found)
-    and next.interpolates(found, earlier, later, position)
+  prove next.entry(assay) == was.entry(assay) and next.point(earlier) == was.point(earlier)
+  prove last_for(entry.event.corrections(), assay) is some(found)
+    and next.interpolates(found, earlier, later, assay)
 }
 
 proof fn after_standardizing(
@@ -198,27 +191,27 @@ proof fn after_standardizing(
   next: Titrant,
   entry: Entry,
   new: Standardization,
-  position: Int,
+  assay: EntryNumber,
   before: Concentration?,
 ) {
   require was.is_followed_by(entry, next), entry.event == :standardized(new)
-  require was.is_standing_assay(position), was.is_right_for(position, before)
-  claim next.is_right_for(position, revised(entry.event, position + 1, before))
+  require was.is_standing_assay(assay), was.is_right_for(assay, before)
+  claim next.is_right_for(assay, revised(entry.event, assay, before))
 
-  spec end = was.entries.size
+  spec end = was.next_number()
   what_stands_after(was, next, entry)
   nearest_exists_before(was, end)
   if range_list(0, end).first_where(each => was.is_nearest_before(each, end)) is some(earlier) {
     spec point = Point { at: entry.at, concentration: new.concentration }
     prove was.corrects(new.corrections, earlier, end, point)
-    if earlier < position {
-      corrected_between(was, next, entry, position, earlier, end, point, before)
+    if earlier < assay {
+      corrected_between(was, next, entry, assay, earlier, end, point, before)
     } else {
-      prove revised(entry.event, position + 1, before) == before
-      same_neighbors(was, next, entry, position, before)
+      prove revised(entry.event, assay, before) == before
+      same_neighbors(was, next, entry, assay, before)
     }
   } else {
-    prove next.has_no_standardization(0, position)
+    prove next.no_standardization_stands_before(assay)
   }
 }
 
@@ -227,41 +220,44 @@ proof fn after_withdrawing(
   next: Titrant,
   entry: Entry,
   withdrawal: Withdrawal,
-  position: Int,
+  assay: EntryNumber,
   before: Concentration?,
 ) {
   require was.is_followed_by(entry, next), entry.event == :withdrew(withdrawal)
-  require was.is_standing_standardization(withdrawal.entry - 1)
-  require was.is_standing_assay(position), was.is_right_for(position, before)
-  claim next.is_right_for(position, revised(entry.event, position + 1, before))
+  require was.is_standing_standardization(withdrawal.entry)
+  require was.is_standing_assay(assay), was.is_right_for(assay, before)
+  claim next.is_right_for(assay, revised(entry.event, assay, before))
 
-  spec withdrawn = withdrawal.entry - 1
-  spec end = was.entries.size
+  spec standardization = withdrawal.entry
+  spec end = was.next_number()
   what_stands_after(was, next, entry)
-  nearest_exists_before(was, withdrawn)
-  nearest_exists_after(was, withdrawn)
-  if range_list(0, end).first_where(each => was.is_nearest_before(each, withdrawn)) is some(earlier)
-      and range_list(0, end).first_where(each => was.is_nearest_after(each, withdrawn))
+  nearest_exists_before(was, standardization)
+  nearest_exists_after(was, standardization)
+  if range_list(0, end).first_where(each => was.is_nearest_before(each, standardization))
+        is some(earlier)
+      and range_list(0, end).first_where(each => was.is_nearest_after(each, standardization))
         is some(later)
       and was.point(later) is some(point) {
     prove withdrawal.uncorrected.is_empty()
       and was.corrects(withdrawal.corrections, earlier, later, point)
-    if earlier < position < later {
-      corrected_between(was, next, entry, position, earlier, later, point, before)
+    if earlier < assay < later {
+      corrected_between(was, next, entry, assay, earlier, later, point, before)
     } else {
-      prove revised(entry.event, position + 1, before) == before
-      same_neighbors(was, next, entry, position, before)
+      prove revised(entry.event, assay, before) == before
+      same_neighbors(was, next, entry, assay, before)
     }
   } else {
-    prove was.has_no_standardization(0, withdrawn) or was.has_no_standardization(withdrawn + 1, end)
-    prove withdrawal.corrections.is_empty() and was.uncorrects(withdrawal.uncorrected, withdrawn)
-    if was.affects(withdrawn, position) {
-      prove revised(entry.event, position + 1, before) is none
-      prove next.has_no_standardization(0, position)
-        or next.has_no_standardization(position + 1, end + 1)
+    prove was.no_standardization_stands_before(standardization)
+      or was.no_standardization_stands_after(standardization)
+    prove withdrawal.corrections.is_empty()
+      and was.uncorrects(withdrawal.uncorrected, standardization)
+    if was.affects(standardization, assay) {
+      prove revised(entry.event, assay, before) is none
+      prove next.no_standardization_stands_before(assay)
+        or next.no_standardization_stands_after(assay)
     } else {
-      prove revised(entry.event, position + 1, before) == before
-      same_neighbors(was, next, entry, position, before)
+      prove revised(entry.event, assay, before) == before
+      same_neighbors(was, next, entry, assay, before)
     }
   }
 }

@@ -16,9 +16,9 @@ fn Titrant.standardize(self, at: Moment) -> Standardization {
     fail Refusal.replicates_disagree(screening.kept)
   }
 
-  earlier = @standardization_before(@entries.size)
+  earlier = @standardization_before(@next_number())
     else return Standardization { concentration, screening, corrections: [] }
-  corrections = @corrections(earlier, @entries.size, Point { at, concentration })
+  corrections = @corrections(earlier, @next_number(), Point { at, concentration })
   Standardization { concentration, screening, corrections }
 }
 
@@ -30,10 +30,10 @@ spec fn Titrant.kept_replicates_agree(self) -> Bool {
 }
 
 spec fn Titrant.corrects_since_previous(self, new: Standardization, at: Moment) -> Bool {
-  if @has_no_standardization(0, @entries.size) { return new.corrections.is_empty() }
-  every earlier in 0..@entries.size {
-    if @is_nearest_before(earlier, @entries.size) {
-      @corrects(new.corrections, earlier, @entries.size, Point {
+  if @no_standardization_stands_before(@next_number()) { return new.corrections.is_empty() }
+  every earlier in 1..@next_number() {
+    if @is_nearest_before(earlier, @next_number()) {
+      @corrects(new.corrections, earlier, @next_number(), Point {
         at,
         concentration: new.concentration,
       })

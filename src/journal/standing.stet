@@ -2,18 +2,21 @@
 // withdrawn.
 part of titrants
 
-// Whether an entry before the position `end` withdraws the one with this number.
-pub spec fn Titrant.is_withdrawn(self, number: Int, end: Int) -> Bool {
-  any later, entry in @entries {
-    later < end and entry.event is :withdrew(withdrawal) and withdrawal.entry == number
+// Whether an entry before `end` withdraws this one.
+spec fn Titrant.is_withdrawn_before(self, number: EntryNumber, end: EntryNumber) -> Bool {
+  any later in 1..end {
+    @event(later) is some(:withdrew(withdrawal)) and withdrawal.entry == number
   }
 }
 
-// Returns the numbers of the entries that have been withdrawn.
-pub fn Titrant.withdrawn(self) -> Set<Int> {
-  claim every number: Int { result.has(number) == @is_withdrawn(number, @entries.size) }
+pub spec fn Titrant.is_withdrawn(self, number: EntryNumber) -> Bool {
+  @is_withdrawn_before(number, @next_number())
+}
 
-  var withdrawn = Set<Int>()
+pub fn Titrant.withdrawn(self) -> Set<EntryNumber> {
+  claim every number: EntryNumber { result.has(number) == @is_withdrawn(number) }
+
+  var withdrawn = Set<EntryNumber>()
   for entry in @entries {
     if entry.event is :withdrew(withdrawal) { withdrawn.add(withdrawal.entry) }
   }
@@ -21,116 +24,120 @@ pub fn Titrant.withdrawn(self) -> Set<Int> {
   withdrawn
 }
 
-pub spec fn Titrant.is_standing_assay(self, position: Int) -> Bool {
-  0 <= position < @entries.size
-    and @entries[position].event is :assayed(_)
-    and not @is_withdrawn(position + 1, @entries.size)
+pub spec fn Titrant.is_standing_assay(self, number: EntryNumber) -> Bool {
+  @event(number) is some(:assayed(_)) and not @is_withdrawn(number)
 }
 
-spec fn Titrant.is_standing_standardization(self, position: Int) -> Bool {
-  0 <= position < @entries.size
-    and @entries[position].event is :standardized(_)
-    and not @is_withdrawn(position + 1, @entries.size)
+spec fn Titrant.is_standing_standardization(self, number: EntryNumber) -> Bool {
+  @event(number) is some(:standardized(_)) and not @is_withdrawn(number)
 }
 
-// Returns the positions of the standing assays between these two, in order.
-fn Titrant.standing_assays(self, start: Int, end: Int) -> List<Int> {
-  require 0 <= start, end <= @entries.size
-  claim every position in result { start <= position < end and @is_standing_assay(position) }
-  claim every position in start..end {
-    if @is_standing_assay(position) { result.has(position) }
+// Here and below, "between" leaves out both ends. So 0 and `next_number()` take in every entry.
+fn Titrant.standing_assays_between(
+  self,
+  earlier: EntryNumber,
+  later: EntryNumber,
+) -> List<EntryNumber> {
+  require 0 <= earlier < later <= @next_number()
+  claim every number in result { earlier < number < later and @is_standing_assay(number) }
+  claim every number in earlier + 1..later {
+    if @is_standing_assay(number) { result.has(number) }
   }
 
   claim is_rising(result)
 
   withdrawn = @withdrawn()
-  var assays = List<Int>()
-  for position in start..end {
-    if @entries[position].event is :assayed(_) and not withdrawn.has(position + 1) {
-      assays.push(position)
-    }
+  var assays = List<EntryNumber>()
+  for number in earlier + 1..later {
+    if @entry(number).event is :assayed(_) and not withdrawn.has(number) { assays.push(number) }
   }
 
   assays
 }
 
-// Whether none stands between these positions.
-spec fn Titrant.has_no_standardization(self, start: Int, end: Int) -> Bool {
-  every position in start..end { not @is_standing_standardization(position) }
+spec fn Titrant.no_standardization_stands_between(
+  self,
+  earlier: EntryNumber,
+  later: EntryNumber,
+) -> Bool {
+  every number in earlier + 1..later { not @is_standing_standardization(number) }
 }
 
-// Whether `earlier` is the position of the nearest standing standardization before this one.
-spec fn Titrant.is_nearest_before(self, earlier: Int, position: Int) -> Bool {
-  earlier < position
+spec fn Titrant.no_standardization_stands_before(self, number: EntryNumber) -> Bool {
+  @no_standardization_stands_between(0, number)
+}
+
+spec fn Titrant.no_standardization_stands_after(self, number: EntryNumber) -> Bool {
+  @no_standardization_stands_between(number, @next_number())
+}
+
+// Whether `earlier` is the nearest standing standardization before this entry.
+spec fn Titrant.is_nearest_before(self, earlier: EntryNumber, number: EntryNumber) -> Bool {
+  earlier < number
     and @is_standing_standardization(earlier)
-    and @has_no_standardization(earlier + 1, position)
+    and @no_standardization_stands_between(earlier, number)
 }
 
-spec fn Titrant.is_nearest_after(self, later: Int, position: Int) -> Bool {
-  later > position
+spec fn Titrant.is_nearest_after(self, later: EntryNumber, number: EntryNumber) -> Bool {
+  later > number
     and @is_standing_standardization(later)
-    and @has_no_standardization(position + 1, later)
+    and @no_standardization_stands_between(number, later)
 }
 
-// Returns the position of the nearest standing standardization before this one.
-fn Titrant.standardization_before(self, position: Int) -> Int? {
-  require 0 <= position <= @entries.size
+// Returns the nearest standing standardization before this entry, which may be a new one.
+fn Titrant.standardization_before(self, number: EntryNumber) -> EntryNumber? {
+  require 1 <= number <= @next_number()
   claim if result is some(earlier) {
-    @is_nearest_before(earlier, position)
+    @is_nearest_before(earlier, number)
   } else {
-    @has_no_standardization(0, position)
+    @no_standardization_stands_before(number)
   }
 
   withdrawn = @withdrawn()
-  for earlier in reverse 0..position {
-    if @entries[earlier].event is :standardized(_) and not withdrawn.has(earlier + 1) {
-      return earlier
-    }
+  for earlier in reverse 1..number {
+    if @entry(earlier).event is :standardized(_) and not withdrawn.has(earlier) { return earlier }
   }
 
   none
 }
 
-fn Titrant.standardization_after(self, position: Int) -> Int? {
-  require 0 <= position < @entries.size
+fn Titrant.standardization_after(self, number: EntryNumber) -> EntryNumber? {
+  require @has_entry(number)
   claim if result is some(later) {
-    @is_nearest_after(later, position)
+    @is_nearest_after(later, number)
   } else {
-    @has_no_standardization(position + 1, @entries.size)
+    @no_standardization_stands_after(number)
   }
 
   withdrawn = @withdrawn()
-  for later in position + 1..@entries.size {
-    if @entries[later].event is :standardized(_) and not withdrawn.has(later + 1) { return later }
+  for later in number + 1..@next_number() {
+    if @entry(later).event is :standardized(_) and not withdrawn.has(later) { return later }
   }
 
   none
 }
 
-// What the standardization at this position found, if there's one there.
-spec fn Titrant.point(self, position: Int) -> Point? {
-  entry = @entries.get(position) else return none
-  :standardized(standardization) = entry.event else return none
-  Point { at: entry.at, concentration: standardization.concentration }
+// What this entry found, if it's a standardization.
+spec fn Titrant.point(self, number: EntryNumber) -> Point? {
+  some(:standardized(standardization)) = @event(number) else return none
+  Point { at: @entry(number).at, concentration: standardization.concentration }
 }
 
-// Returns what the standardization at this position found.
-fn Titrant.found_at(self, position: Int) -> Point {
-  require 0 <= position < @entries.size
+// Returns what this standardization found.
+fn Titrant.found_by(self, number: EntryNumber) -> Point {
+  require @has_entry(number)
 
-  entry = @entries[position]
-  :standardized(standardization) = entry.event else panic("that's a standardization's position")
+  entry = @entry(number)
+  :standardized(standardization) = entry.event else panic("that's a standardization's number")
   Point { at: entry.at, concentration: standardization.concentration }
 }
 
 // Returns what the latest standing standardization found.
 pub fn Titrant.current(self) -> Point? {
-  claim (result is none) == @has_no_standardization(0, @entries.size)
-  claim every position, entry in @entries {
-    if entry.event is :standardized(latest) and @is_nearest_before(position, @entries.size) {
-      result == Point { at: entry.at, concentration: latest.concentration }
-    }
+  claim (result is none) == @no_standardization_stands_before(@next_number())
+  claim every number in 1..@next_number() {
+    if @is_nearest_before(number, @next_number()) { result == @point(number) }
   }
 
-  @found_at(try @standardization_before(@entries.size))
+  @found_by(try @standardization_before(@next_number()))
 }

@@ -1,74 +1,72 @@
 // Which standardization each assay used, so that those which used a withdrawn one can be marked.
 part of titrants
 
-// Whether the entry at `earlier` was a standing standardization when the one at `position` was
+// Whether `earlier` was a standing standardization when this entry was logged.
+spec fn Titrant.stood_at(self, earlier: EntryNumber, number: EntryNumber) -> Bool {
+  earlier < number
+    and @event(earlier) is some(:standardized(_))
+    and not @is_withdrawn_before(earlier, number)
+}
+
+// Whether the assay took its original concentration from `source`.
+pub spec fn Titrant.used(self, source: EntryNumber, assay: EntryNumber) -> Bool {
+  @stood_at(source, assay) and every later in source + 1..assay { not @stood_at(later, assay) }
+}
+
+spec fn Titrant.used_one_of(self, sources: Set<EntryNumber>, assay: EntryNumber) -> Bool {
+  any source in 1..assay { @used(source, assay) and sources.has(source) }
+}
+
+// Whether these are standardizations before this entry, in order, with each that stood when it was
 // logged.
-spec fn Titrant.stood_at(self, earlier: Int, position: Int) -> Bool {
-  0 <= earlier < min(position, @entries.size)
-    and @entries[earlier].event is :standardized(_)
-    and not @is_withdrawn(earlier + 1, position)
-}
-
-// Whether the assay at `position` took its original concentration from the entry at `source`.
-pub spec fn Titrant.used(self, source: Int, position: Int) -> Bool {
-  @stood_at(source, position)
-    and every later in source + 1..position { not @stood_at(later, position) }
-}
-
-spec fn Titrant.used_one_of(self, numbers: Set<Int>, position: Int) -> Bool {
-  any source in 0..position { @used(source, position) and numbers.has(source + 1) }
-}
-
-// Whether these are numbers of earlier standardizations, in order, with each that stood at
-// `position`.
-spec fn Titrant.lists_all_that_stood(self, numbers: [Int], position: Int) -> Bool {
-  only_those = every number in numbers {
-    1 <= number <= min(position, @entries.size) and @entries[number - 1].event is :standardized(_)
+spec fn Titrant.lists_all_that_stood(self, listed: [EntryNumber], number: EntryNumber) -> Bool {
+  only_those = every earlier in listed {
+    earlier < number and @event(earlier) is some(:standardized(_))
   }
 
-  all_of_them = every earlier in 0..position {
-    if @stood_at(earlier, position) { numbers.has(earlier + 1) }
+  all_of_them = every earlier in 1..number {
+    if @stood_at(earlier, number) { listed.has(earlier) }
   }
 
-  only_those and all_of_them and is_rising(numbers)
+  only_those and all_of_them and is_rising(listed)
 }
 
-// Returns the numbers of the assays whose original concentration came from one of these entries.
-pub fn Titrant.assays_that_used(self, numbers: Set<Int>) -> Set<Int> {
-  claim every position, entry in @entries {
-    if entry.event is :assayed(_) { result.has(position + 1) == @used_one_of(numbers, position) }
+// Returns the assays whose original concentration came from one of these entries.
+pub fn Titrant.assays_that_used(self, sources: Set<EntryNumber>) -> Set<EntryNumber> {
+  claim every number in 1..@next_number() {
+    if @event(number) is some(:assayed(_)) { result.has(number) == @used_one_of(sources, number) }
   }
 
   // An assay doesn't save which standardization it used, so this follows the history as it stood.
-  var standardizations = List<Int>(), withdrawn = Set<Int>(), assays = Set<Int>()
-  for position, entry in @entries {
-    invariant every number: Int { withdrawn.has(number) == @is_withdrawn(number, position) }
-    invariant @lists_all_that_stood(standardizations, position)
-    invariant every number in assays { number <= position }
-    invariant every assay in 0..position {
-      if @entries[assay].event is :assayed(_) {
-        assays.has(assay + 1) == @used_one_of(numbers, assay)
-      }
+  var standardizations = List<EntryNumber>()
+  var withdrawn = Set<EntryNumber>(), assays = Set<EntryNumber>()
+  for number in 1..@next_number() {
+    invariant every other: EntryNumber {
+      withdrawn.has(other) == @is_withdrawn_before(other, number)
     }
 
-    match entry.event {
-      :standardized(_) => standardizations.push(position + 1)
+    invariant @lists_all_that_stood(standardizations, number)
+    invariant every assay in assays { assay < number }
+    invariant every assay in 1..number {
+      if @event(assay) is some(:assayed(_)) { assays.has(assay) == @used_one_of(sources, assay) }
+    }
+
+    match @entry(number).event {
+      :standardized(_) => standardizations.push(number)
       :withdrew(withdrawal) => withdrawn.add(withdrawal.entry)
       :assayed(_) => {
         while standardizations.last() is some(latest) and withdrawn.has(latest) {
-          invariant @lists_all_that_stood(standardizations, position)
+          invariant @lists_all_that_stood(standardizations, number)
 
           _ = standardizations.pop()
         }
 
-        prove if standardizations.last() is some(source) { @used(source - 1, position) }
-        prove every source in 0..position {
-          if @used(source, position) { standardizations.last() == source + 1 }
+        prove if standardizations.last() is some(source) { @used(source, number) }
+        prove every source in 1..number {
+          if @used(source, number) { standardizations.last() == source }
         }
 
-        if standardizations.last() is some(source) and numbers.has(source) {
-          assays.add(position + 1)
-        }
+        if standardizations.last() is some(source) and sources.has(source) { assays.add(number) }
       }
       :weighed(_) | :voided(_, _) => {}
     }

@@ -1,5 +1,7 @@
 // One titrant's history. It's the only state that's saved, and the parts work out everything else
-// from it. Begin with requests.stet, which decides what may come next. Entries are numbered from 1.
+// from it. Begin with requests.stet, which decides what may come next.
+//
+// Only this file indexes the list of entries. All other code knows an entry by its number.
 pub module
 
 part requests, replicates, blanks, standardizations, withdrawals, warnings
@@ -10,8 +12,8 @@ import statistics/drift { Point }
 import statistics/grubbs { Replicate }
 import statistics/titration { Blank, Concentration, Micrograms, Microlitres }
 import ./records {
-  Assay, Blanked, Correction, Entry, Event, Label, Standard, Standardization, Uncorrected, Weighing,
-  Withdrawal,
+  Assay, Blanked, Correction, Entry, EntryNumber, Event, Label, Standard, Standardization,
+  Uncorrected, Weighing, Withdrawal,
 }
 
 pub type Titrant {
@@ -40,10 +42,26 @@ pub fn Titrant.new(take standard: Standard) -> Titrant {
   Titrant { standard }
 }
 
-pub fn Titrant.entry(self, number: Int) -> read Entry {
-  if not (1 <= number <= @entries.size) { panic("an entry's number comes from its own titrant") }
+// This is 0 if there are no entries.
+pub fn Titrant.latest_number(self) -> EntryNumber { @entries.size }
+
+// The number that a new entry would get, so that `1..next_number()` is every entry's.
+pub fn Titrant.next_number(self) -> EntryNumber {
+  claim every number: EntryNumber { (@event(number) is not none) == (1 <= number < result) }
+
+  @latest_number() + 1
+}
+
+pub fn Titrant.has_entry(self, number: EntryNumber) -> Bool { 1 <= number <= @entries.size }
+
+pub fn Titrant.entry(self, number: EntryNumber) -> read Entry {
+  require @has_entry(number)
+
   @entries[number - 1]
 }
+
+// What the entry records, or none if no entry has this number.
+pub spec fn Titrant.event(self, number: EntryNumber) -> Event? { @entries.get(number - 1)?.event }
 
 // Returns false if the entry is out of order, or is already there.
 internal fn Titrant.push(edit self, take entry: Entry) -> Bool {
@@ -67,7 +85,7 @@ fn Titrant.can_log_at(self, at: Moment) -> Bool {
 }
 
 // Whether the numbers are in order, and none is there twice.
-spec fn is_rising(numbers: [Int]) -> Bool {
+spec fn is_rising(numbers: [EntryNumber]) -> Bool {
   every later in 0..numbers.size {
     every earlier in 0..later { numbers[earlier] < numbers[later] }
   }

@@ -3,7 +3,7 @@ part of titrants
 
 pub type Warning =
   | jumped(previous: Concentration, new: Concentration)
-  | like_waiting(replicate: Int)
+  | like_waiting(replicate: EntryNumber)
 
 // Returns the warning for the latest entry, if it needs one.
 pub fn Titrant.warning(self) -> Warning? {
@@ -14,20 +14,20 @@ pub fn Titrant.warning(self) -> Warning? {
     }
   }
 
-  claim every number: Int {
+  claim every number: EntryNumber {
     (result == :like_waiting(number))
       == (@is_like_latest(number)
-        and every later in number + 1..@entries.size { not @is_like_latest(later) })
+        and every later in number + 1..@latest_number() { not @is_like_latest(later) })
   }
 
   latest = try @entries.last()
   match latest.event {
     :weighed(new) => {
       alike = @waiting_with(Int(new.mass), Int(new.volume))
-      :like_waiting(try alike.last_where(number => number < @entries.size))
+      :like_waiting(try alike.last_where(number => number < @latest_number()))
     }
     :standardized(new) => {
-      previous = @found_at(try @standardization_before(@entries.size - 1)).concentration
+      previous = @found_by(try @standardization_before(@latest_number())).concentration
       if not drift.is_jump(previous, new.concentration) { return none }
       :jumped(previous, new.concentration)
     }
@@ -35,10 +35,10 @@ pub fn Titrant.warning(self) -> Warning? {
   }
 }
 
-// Whether the latest entry is a replicate, and this is the number of another that's waiting with
-// its mass and net volume.
-spec fn Titrant.is_like_latest(self, number: Int) -> Bool {
-  number < @entries.size
+// Whether the latest entry is a replicate, and this is another that's waiting with its mass and
+// net volume.
+spec fn Titrant.is_like_latest(self, number: EntryNumber) -> Bool {
+  number < @latest_number()
     and @entries.last()?.event is some(:weighed(new))
     and @is_waiting_with(number, Int(new.mass), Int(new.volume))
 }
@@ -46,8 +46,8 @@ spec fn Titrant.is_like_latest(self, number: Int) -> Bool {
 // Whether the latest entry is a standardization that found `new`, and the nearest standing one
 // before it found `previous`.
 spec fn Titrant.is_latest_change(self, previous: Concentration, new: Concentration) -> Bool {
-  latest = @entries.size - 1
-  @point(latest)?.concentration == new and any earlier in 0..latest {
+  latest = @latest_number()
+  @point(latest)?.concentration == new and any earlier in 1..latest {
     @is_nearest_before(earlier, latest) and @point(earlier)?.concentration == previous
   }
 }

@@ -1,10 +1,8 @@
 // Withdrawing an entry. It stays in the history, and a later entry says that it no longer stands.
 part of titrants
 
-fn Titrant.withdraw(self, number: Int, reason: Label) -> Withdrawal {
-  if not (1 <= number <= @entries.size) or @withdrawn().has(number) {
-    fail Refusal.not_standing(number)
-  }
+fn Titrant.withdraw(self, number: EntryNumber, reason: Label) -> Withdrawal {
+  if not @has_entry(number) or @withdrawn().has(number) { fail Refusal.not_standing(number) }
 
   match @entry(number).event {
     :assayed(_) => Withdrawal { entry: number, reason, corrections: [], uncorrected: [] }
@@ -13,69 +11,63 @@ fn Titrant.withdraw(self, number: Int, reason: Label) -> Withdrawal {
   }
 }
 
-fn Titrant.withdraw_standardization(self, number: Int, reason: Label) -> Withdrawal {
-  require 1 <= number <= @entries.size
+fn Titrant.withdraw_standardization(self, number: EntryNumber, reason: Label) -> Withdrawal {
+  require @has_entry(number)
 
-  before = @standardization_before(number - 1)
-  after = @standardization_after(number - 1)
+  before = @standardization_before(number)
+  after = @standardization_after(number)
   if before is some(earlier) and after is some(later) {
-    next = @found_at(later)
-    if @entries[earlier].at == next.at { panic("no two standing standardizations share a time") }
+    next = @found_by(later)
+    if @entry(earlier).at == next.at { panic("no two standing standardizations share a time") }
     corrections = @corrections(earlier, later, next)
     return Withdrawal { entry: number, reason, corrections, uncorrected: [] }
   }
 
   suspects = @assays_that_used(@withdrawn().union(Set.of([number])))
-  affected = @standing_assays(before else 0, after else @entries.size)
-  uncorrected = affected.map(position => Uncorrected {
-    assay: position + 1,
-    is_suspect: suspects.has(position + 1),
-  })
-
+  affected = @standing_assays_between(before else 0, after else @next_number())
+  uncorrected = affected.map(assay => Uncorrected { assay, is_suspect: suspects.has(assay) })
   Withdrawal { entry: number, reason, corrections: [], uncorrected }
 }
 
-// Whether the entry at this position is an assay that the withdrawal of a standardization affects.
-spec fn Titrant.affects(self, withdrawn: Int, position: Int) -> Bool {
-  @is_standing_assay(position)
-    and @has_no_standardization(withdrawn + 1, position)
-    and @has_no_standardization(position + 1, withdrawn)
+// Whether withdrawing the standardization affects the assay, which may be on either side of it.
+spec fn Titrant.affects(self, standardization: EntryNumber, assay: EntryNumber) -> Bool {
+  @is_standing_assay(assay)
+    and @no_standardization_stands_between(standardization, assay)
+    and @no_standardization_stands_between(assay, standardization)
 }
 
 // Whether a withdrawal that's about to be logged does what it should to each assay.
 spec fn Titrant.has_right_effects(self, withdrawal: Withdrawal) -> Bool {
-  withdrawn = withdrawal.entry - 1
-  if @is_standing_assay(withdrawn) {
+  number = withdrawal.entry
+  if @is_standing_assay(number) {
     return withdrawal.corrections.is_empty() and withdrawal.uncorrected.is_empty()
   }
 
-  if @has_no_standardization(0, withdrawn)
-      or @has_no_standardization(withdrawn + 1, @entries.size) {
-    return withdrawal.corrections.is_empty() and @uncorrects(withdrawal.uncorrected, withdrawn)
+  if @no_standardization_stands_before(number) or @no_standardization_stands_after(number) {
+    return withdrawal.corrections.is_empty() and @uncorrects(withdrawal.uncorrected, number)
   }
 
-  withdrawal.uncorrected.is_empty() and every earlier in 0..@entries.size {
-    every later in 0..@entries.size {
-      if @is_nearest_before(earlier, withdrawn) and @is_nearest_after(later, withdrawn) {
+  withdrawal.uncorrected.is_empty() and every earlier in 1..@next_number() {
+    every later in 1..@next_number() {
+      if @is_nearest_before(earlier, number) and @is_nearest_after(later, number) {
         @point(later) is some(next) and @corrects(withdrawal.corrections, earlier, later, next)
       }
     }
   }
 }
 
-// Whether each affected assay is listed once and in order, with whether it's now suspect, and
-// nothing else is.
-spec fn Titrant.uncorrects(self, uncorrected: [Uncorrected], withdrawn: Int) -> Bool {
+// Whether each assay that withdrawing the standardization affects is listed once and in order, with
+// whether it's now suspect, and nothing else is.
+spec fn Titrant.uncorrects(self, uncorrected: [Uncorrected], standardization: EntryNumber) -> Bool {
   only_those = every each in uncorrected {
-    @affects(withdrawn, each.assay - 1)
-      and each.is_suspect == any source in 0..each.assay - 1 {
-        @used(source, each.assay - 1)
-          and (source == withdrawn or @is_withdrawn(source + 1, @entries.size))
+    @affects(standardization, each.assay)
+      and each.is_suspect == any source in 1..each.assay {
+        @used(source, each.assay) and (source == standardization or @is_withdrawn(source))
       }
   }
 
-  all_of_them = every position in 0..@entries.size {
-    if @affects(withdrawn, position) { uncorrected.any(each => each.assay == position + 1) }
+  all_of_them = every assay in 1..@next_number() {
+    if @affects(standardization, assay) { uncorrected.any(each => each.assay == assay) }
   }
 
   only_those and all_of_them and is_rising(uncorrected.map(each => each.assay))
