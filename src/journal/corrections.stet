@@ -141,7 +141,7 @@ pub spec fn Titrant.is_right_for(self, assay: EntryNumber, corrected: Concentrat
 
   every later in assay + 1..@next_number() {
     every earlier in 1..assay {
-      if @is_nearest_before(earlier, assay) and @is_nearest_after(later, assay) {
+      if @is_nearest_standing_before(earlier, assay) and @is_nearest_standing_after(later, assay) {
         corrected is some(found) and @interpolates(found, earlier, later, assay)
       }
     }

@@ -14,22 +14,23 @@ fn Titrant.weigh(self, micrograms: Int, reading: Int, blank: Int?) -> Weighing {
   Weighing { mass, volume, blanked, concentration }
 }
 
-// Whether this entry came after the latest standardization, if there is one. A withdrawn one counts
-// here, since its replicates stay used.
-spec fn Titrant.is_recent(self, number: EntryNumber) -> Bool {
+// A withdrawn standardization counts here, since its replicates stay used.
+spec fn Titrant.follows_every_recorded_standardization(self, number: EntryNumber) -> Bool {
   1 <= number < @next_number()
     and every later in number..@next_number() { @event(later) is not some(:standardized(_)) }
 }
 
-// Returns the number that follows the latest standardization's, or 1 if there's none.
-fn Titrant.first_recent(self) -> EntryNumber {
-  claim every number in 1..@next_number() { @is_recent(number) == (number >= result) }
-
-  for number in reverse 1..@next_number() {
-    if @entry(number).event is :standardized(_) { return number + 1 }
+// Returns the latest standardization, even if it was withdrawn.
+fn Titrant.last_recorded_standardization(self) -> EntryNumber? {
+  claim every number in 1..@next_number() {
+    @follows_every_recorded_standardization(number) == (number > (result else 0))
   }
 
-  1
+  for number in reverse 1..@next_number() {
+    if @entry(number).event is :standardized(_) { return number }
+  }
+
+  none
 }
 
 // Whether an entry between this one and `end` voids it.
@@ -41,7 +42,7 @@ spec fn Titrant.is_voided_before(self, number: EntryNumber, end: EntryNumber) ->
 
 // Whether this is a replicate that hasn't been used or voided.
 spec fn Titrant.is_waiting(self, number: EntryNumber) -> Bool {
-  @is_recent(number)
+  @follows_every_recorded_standardization(number)
     and @event(number) is some(:weighed(_))
     and not @is_voided_before(number, @next_number())
 }
@@ -62,11 +63,12 @@ pub fn Titrant.waiting_replicates(self) -> List<Replicate> {
   // They're in the order that they were weighed, so none counts twice.
   claim is_rising(result.map(each => each.number))
 
+  last_used = @last_recorded_standardization() else 0
   var waiting = List<Replicate>()
-  for number in @first_recent()..@next_number() {
+  for number in last_used + 1..@next_number() {
     invariant every replicate in waiting {
       replicate.number < number
-        and @is_recent(replicate.number)
+        and @follows_every_recorded_standardization(replicate.number)
         and @event(replicate.number) is some(:weighed(weighing))
         and replicate.concentration == weighing.concentration
         and not @is_voided_before(replicate.number, number)

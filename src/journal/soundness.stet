@@ -34,12 +34,12 @@ proof fn right_entry_keeps_corrections_sound(was: Titrant, next: Titrant, entry:
 proof fn nearest_exists_before(titrant: Titrant, number: EntryNumber) {
   require 1 <= number
   claim titrant.no_standardization_stands_before(number)
-    or any earlier in 1..number { titrant.is_nearest_before(earlier, number) }
+    or any earlier in 1..number { titrant.is_nearest_standing_before(earlier, number) }
 
   if number > 1 {
     nearest_exists_before(titrant, number - 1)
     prove if titrant.is_standing_standardization(number - 1) {
-      titrant.is_nearest_before(number - 1, number)
+      titrant.is_nearest_standing_before(number - 1, number)
     }
   }
 }
@@ -48,12 +48,12 @@ proof fn nearest_exists_after(titrant: Titrant, number: EntryNumber) {
   require 1 <= number < titrant.next_number()
   decreases titrant.next_number() - number
   claim titrant.no_standardization_stands_after(number)
-    or any later in 1..titrant.next_number() { titrant.is_nearest_after(later, number) }
+    or any later in 1..titrant.next_number() { titrant.is_nearest_standing_after(later, number) }
 
   if number + 1 < titrant.next_number() {
     nearest_exists_after(titrant, number + 1)
     prove if titrant.is_standing_standardization(number + 1) {
-      titrant.is_nearest_after(number + 1, number)
+      titrant.is_nearest_standing_after(number + 1, number)
     }
   }
 }
@@ -145,21 +145,25 @@ proof fn same_neighbors(
   nearest_exists_before(was, assay)
   nearest_exists_after(was, assay)
   prove every earlier in 1..assay {
-    if was.is_nearest_before(earlier, assay) { next.is_nearest_before(earlier, assay) }
+    if was.is_nearest_standing_before(earlier, assay) {
+      next.is_nearest_standing_before(earlier, assay)
+    }
   }
 
   prove every later in 1..was.next_number() {
-    if was.is_nearest_after(later, assay) { next.is_nearest_after(later, assay) }
+    if was.is_nearest_standing_after(later, assay) { next.is_nearest_standing_after(later, assay) }
   }
 
   prove was.no_standardization_stands_before(assay) == next.no_standardization_stands_before(assay)
   prove was.no_standardization_stands_after(assay) == next.no_standardization_stands_after(assay)
   prove every earlier in 1..assay {
-    if next.is_nearest_before(earlier, assay) { was.is_nearest_before(earlier, assay) }
+    if next.is_nearest_standing_before(earlier, assay) {
+      was.is_nearest_standing_before(earlier, assay)
+    }
   }
 
   prove every later in 1..next.next_number() {
-    if next.is_nearest_after(later, assay) { was.is_nearest_after(later, assay) }
+    if next.is_nearest_standing_after(later, assay) { was.is_nearest_standing_after(later, assay) }
   }
 
   prove next.entry(assay) == was.entry(assay)
@@ -177,7 +181,8 @@ proof fn corrected_between(
   before: Concentration?,
 ) {
   require next.entries == was.entries + [entry], was.is_standing_assay(assay)
-  require next.is_nearest_before(earlier, assay), next.is_nearest_after(later, assay)
+  require next.is_nearest_standing_before(earlier, assay),
+    next.is_nearest_standing_after(later, assay)
   require next.point(later) == point, was.corrects(entry.event.corrections(), earlier, later, point)
   claim next.is_right_for(assay, revised(entry.event, assay, before))
 
@@ -201,7 +206,8 @@ proof fn after_standardizing(
   spec end = was.next_number()
   what_stands_after(was, next, entry)
   nearest_exists_before(was, end)
-  if range_list(0, end).first_where(each => was.is_nearest_before(each, end)) is some(earlier) {
+  if range_list(0, end).first_where(each => was.is_nearest_standing_before(each, end))
+      is some(earlier) {
     spec point = Point { at: entry.at, concentration: new.concentration }
     prove was.corrects(new.corrections, earlier, end, point)
     if earlier < assay {
@@ -233,9 +239,10 @@ proof fn after_withdrawing(
   what_stands_after(was, next, entry)
   nearest_exists_before(was, standardization)
   nearest_exists_after(was, standardization)
-  if range_list(0, end).first_where(each => was.is_nearest_before(each, standardization))
+  if range_list(0, end).first_where(each => was.is_nearest_standing_before(each, standardization))
         is some(earlier)
-      and range_list(0, end).first_where(each => was.is_nearest_after(each, standardization))
+      and range_list(0, end)
+          .first_where(each => was.is_nearest_standing_after(each, standardization))
         is some(later)
       and was.point(later) is some(point) {
     prove withdrawal.uncorrected.is_empty()

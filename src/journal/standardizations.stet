@@ -16,7 +16,7 @@ fn Titrant.standardize(self, at: Moment) -> Standardization {
     fail Refusal.replicates_disagree(screening.kept)
   }
 
-  earlier = @standardization_before(@next_number())
+  earlier = @standing_standardization_before(@next_number())
     else return Standardization { concentration, screening, corrections: [] }
   corrections = @corrections(earlier, @next_number(), Point { at, concentration })
   Standardization { concentration, screening, corrections }
@@ -32,7 +32,7 @@ spec fn Titrant.kept_replicates_agree(self) -> Bool {
 spec fn Titrant.corrects_since_previous(self, new: Standardization, at: Moment) -> Bool {
   if @no_standardization_stands_before(@next_number()) { return new.corrections.is_empty() }
   every earlier in 1..@next_number() {
-    if @is_nearest_before(earlier, @next_number()) {
+    if @is_nearest_standing_before(earlier, @next_number()) {
       @corrects(new.corrections, earlier, @next_number(), Point {
         at,
         concentration: new.concentration,

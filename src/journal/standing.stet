@@ -72,23 +72,27 @@ spec fn Titrant.no_standardization_stands_after(self, number: EntryNumber) -> Bo
 }
 
 // Whether `earlier` is the nearest standing standardization before this entry.
-spec fn Titrant.is_nearest_before(self, earlier: EntryNumber, number: EntryNumber) -> Bool {
+spec fn Titrant.is_nearest_standing_before(
+  self,
+  earlier: EntryNumber,
+  number: EntryNumber,
+) -> Bool {
   earlier < number
     and @is_standing_standardization(earlier)
     and @no_standardization_stands_between(earlier, number)
 }
 
-spec fn Titrant.is_nearest_after(self, later: EntryNumber, number: EntryNumber) -> Bool {
+spec fn Titrant.is_nearest_standing_after(self, later: EntryNumber, number: EntryNumber) -> Bool {
   later > number
     and @is_standing_standardization(later)
     and @no_standardization_stands_between(number, later)
 }
 
 // Returns the nearest standing standardization before this entry, which may be a new one.
-fn Titrant.standardization_before(self, number: EntryNumber) -> EntryNumber? {
+fn Titrant.standing_standardization_before(self, number: EntryNumber) -> EntryNumber? {
   require 1 <= number <= @next_number()
   claim if result is some(earlier) {
-    @is_nearest_before(earlier, number)
+    @is_nearest_standing_before(earlier, number)
   } else {
     @no_standardization_stands_before(number)
   }
@@ -101,10 +105,10 @@ fn Titrant.standardization_before(self, number: EntryNumber) -> EntryNumber? {
   none
 }
 
-fn Titrant.standardization_after(self, number: EntryNumber) -> EntryNumber? {
+fn Titrant.standing_standardization_after(self, number: EntryNumber) -> EntryNumber? {
   require @has_entry(number)
   claim if result is some(later) {
-    @is_nearest_after(later, number)
+    @is_nearest_standing_after(later, number)
   } else {
     @no_standardization_stands_after(number)
   }
@@ -136,8 +140,8 @@ fn Titrant.found_by(self, number: EntryNumber) -> Point {
 pub fn Titrant.current(self) -> Point? {
   claim (result is none) == @no_standardization_stands_before(@next_number())
   claim every number in 1..@next_number() {
-    if @is_nearest_before(number, @next_number()) { result == @point(number) }
+    if @is_nearest_standing_before(number, @next_number()) { result == @point(number) }
   }
 
-  @found_by(try @standardization_before(@next_number()))
+  @found_by(try @standing_standardization_before(@next_number()))
 }

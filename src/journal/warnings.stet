@@ -27,7 +27,7 @@ pub fn Titrant.warning(self) -> Warning? {
       :like_waiting(try alike.last_where(number => number < @latest_number()))
     }
     :standardized(new) => {
-      previous = @found_by(try @standardization_before(@latest_number())).concentration
+      previous = @found_by(try @standing_standardization_before(@latest_number())).concentration
       if not drift.is_jump(previous, new.concentration) { return none }
       :jumped(previous, new.concentration)
     }
@@ -48,6 +48,6 @@ spec fn Titrant.is_like_latest(self, number: EntryNumber) -> Bool {
 spec fn Titrant.is_latest_change(self, previous: Concentration, new: Concentration) -> Bool {
   latest = @latest_number()
   @point(latest)?.concentration == new and any earlier in 1..latest {
-    @is_nearest_before(earlier, latest) and @point(earlier)?.concentration == previous
+    @is_nearest_standing_before(earlier, latest) and @point(earlier)?.concentration == previous
   }
 }

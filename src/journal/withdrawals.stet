@@ -14,8 +14,8 @@ fn Titrant.withdraw(self, number: EntryNumber, reason: Label) -> Withdrawal {
 fn Titrant.withdraw_standardization(self, number: EntryNumber, reason: Label) -> Withdrawal {
   require @has_entry(number)
 
-  before = @standardization_before(number)
-  after = @standardization_after(number)
+  before = @standing_standardization_before(number)
+  after = @standing_standardization_after(number)
   if before is some(earlier) and after is some(later) {
     next = @found_by(later)
     if @entry(earlier).at == next.at { panic("no two standing standardizations share a time") }
@@ -49,7 +49,8 @@ spec fn Titrant.has_right_effects(self, withdrawal: Withdrawal) -> Bool {
 
   withdrawal.uncorrected.is_empty() and every earlier in 1..@next_number() {
     every later in 1..@next_number() {
-      if @is_nearest_before(earlier, number) and @is_nearest_after(later, number) {
+      if @is_nearest_standing_before(earlier, number)
+          and @is_nearest_standing_after(later, number) {
         @point(later) is some(next) and @corrects(withdrawal.corrections, earlier, later, next)
       }
     }
