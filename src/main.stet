@@ -42,11 +42,12 @@ data Options {
 
 type Command =
   | add(titrant: NewLabel, Add)  // start a titrant's history
-  | weigh(titrant: Label, micrograms: Int, microlitres: Int, Blank, When)  // record a replicate
+  // record a replicate
+  | weigh(titrant: Label, micrograms: Int, microlitres: Int, BlankOption, When)
   // set a mistaken replicate aside
   | void(titrant: Label, entry: EntryNumber, reason: NewLabel, When)
   | standardize(titrant: Label, When)  // record the mean, and correct assays
-  | assay(titrant: Label, sample: NewLabel, microlitres: Int, Blank, When)  // log an assay
+  | assay(titrant: Label, sample: NewLabel, microlitres: Int, BlankOption, When)  // log an assay
   // retract an assay or a standardization
   | withdraw(titrant: Label, entry: EntryNumber, reason: NewLabel, When)
   | list                     // print each titrant's concentration
@@ -58,7 +59,7 @@ data Add {
   equivalent_mass: EquivalentMass,  // the grams of it that react with a mole of titrant
 }
 
-data Blank {
+data BlankOption {
   blank: Int?,  // the titrant that a blank used, to subtract from the volume
 }
 
@@ -72,7 +73,7 @@ Add is cli.Cli {
   standard as "--standard NAME", equivalent_mass as "--equivalent-mass GRAMS"
 }
 
-Blank is cli.Cli { blank as "--blank MICROLITRES" }
+BlankOption is cli.Cli { blank as "--blank MICROLITRES" }
 When is cli.Cli { at as "--at TIME" }
 
 table Exit       | code: u8 {

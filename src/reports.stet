@@ -58,11 +58,11 @@ pub fn results(titrant: Titrant) -> Text {
     entry = titrant.entry(number)
     :assayed(assay) = entry.event else continue
     var row: List<Text> = ["#{number}", timestamp(entry.at), assay.sample, "{assay.volume}"]
-    row += result_cells(assay.volume, assay.concentration)
+    row += amount_cells(assay.volume, assay.concentration)
     row += if withdrawn.has(number) {
       ["withdrawn", "withdrawn"]
     } else if corrected.get(number) is some(concentration) {
-      result_cells(assay.volume, concentration)
+      amount_cells(assay.volume, concentration)
     } else if suspects.has(number) {
       ["suspect", "suspect"]
     } else {
@@ -86,42 +86,43 @@ spec fn shows_assay(row: [Text], titrant: Titrant, number: EntryNumber) -> Bool 
     and row[1] == timestamp(titrant.entry(number).at)
     and row[2] == assay.sample
     and row[3] == "{assay.volume}"
-    and shows_result(row[4], row[5], assay.volume, assay.concentration)
+    and shows_amount(row[4], row[5], assay.volume, assay.concentration)
     and shows_correction(row[6], row[7], titrant, number, assay.volume)
 }
 
 spec fn shows_correction(
-  strength: Str,
-  amount: Str,
+  concentration_cell: Str,
+  amount_cell: Str,
   titrant: Titrant,
   number: EntryNumber,
   volume: Microlitres,
 ) -> Bool {
   if not titrant.is_standing_assay(number) {
-    return strength == "withdrawn" and amount == "withdrawn"
+    return concentration_cell == "withdrawn" and amount_cell == "withdrawn"
   }
 
   if titrant.corrected_concentrations().get(number) is some(corrected) {
-    return shows_result(strength, amount, volume, corrected)
+    return shows_amount(concentration_cell, amount_cell, volume, corrected)
   }
 
   is_suspect = any source in 1..number {
     titrant.used(source, number) and titrant.is_withdrawn(source)
   }
 
-  amount == strength and strength == if is_suspect { "suspect" } else { "-" }
+  amount_cell == concentration_cell
+    and concentration_cell == if is_suspect { "suspect" } else { "-" }
 }
 
-spec fn shows_result(
-  strength: Str,
-  amount: Str,
+spec fn shows_amount(
+  concentration_cell: Str,
+  amount_cell: Str,
   volume: Microlitres,
   concentration: Concentration,
 ) -> Bool {
-  strength == "{concentration}" and amount == micromoles(volume, concentration)
+  concentration_cell == "{concentration}" and amount_cell == micromoles(volume, concentration)
 }
 
-fn result_cells(volume: Microlitres, concentration: Concentration) -> List<Text> {
+fn amount_cells(volume: Microlitres, concentration: Concentration) -> List<Text> {
   ["{concentration}", micromoles(volume, concentration)]
 }
 
@@ -169,7 +170,7 @@ pub fn describe(titrant: Titrant, number: EntryNumber) -> Text {
     :standardized(standardization) => describe_standardization(titrant, standardization)
     :assayed(assay) => {
       volume = describe_volume(assay.volume, assay.blanked)
-      "assay of {assay.sample}: {volume}, {result(assay.volume, assay.concentration)}\n"
+      "assay of {assay.sample}: {volume}, {describe_amount(assay.volume, assay.concentration)}\n"
     }
   }
 
@@ -241,12 +242,12 @@ fn describe_correction(titrant: Titrant, correction: Correction) -> Text {
   }
 
   :assayed(assay) = titrant.entry(correction.assay).event else panic("a correction names an assay")
-  original = result(assay.volume, assay.concentration)
-  corrected = result(assay.volume, correction.concentration)
+  original = describe_amount(assay.volume, assay.concentration)
+  corrected = describe_amount(assay.volume, correction.concentration)
   "  corrected #{correction.assay} from {original} to {corrected}\n"
 }
 
-fn result(volume: Microlitres, concentration: Concentration) -> Text {
+fn describe_amount(volume: Microlitres, concentration: Concentration) -> Text {
   "{concentration} mol/L, {micromoles(volume, concentration)} µmol"
 }
 
@@ -266,7 +267,7 @@ pub fn explain(refusal: Refusal) -> Text {
     :blank_not_below_reading => "the blank has to be less than the volume that was read"
     :concentration_out_of_range =>
       "that mass and volume give a concentration too small or too large to record"
-    :repeated(number) =>
+    :repeated_weighing(number) =>
       "that repeats #{number}, a waiting replicate with the same mass, net volume and time"
     :not_waiting(number) => "#{number} isn't a replicate that's waiting to be used"
     :not_standing(number) => "#{number} isn't an assay or a standardization that still stands"

@@ -1,7 +1,8 @@
-// Keeps a record that was copied, as by a bad merge, from counting as a second entry.
+// Keeps a duplicate, which is a record that was copied as by a bad merge, from counting as a second
+// entry. A weighing that an analyst enters again is called a repeat, and is in replicates.stet.
 part of titrants
 
-fn Titrant.has(self, entry: Entry) -> Bool {
+fn Titrant.is_duplicate(self, entry: Entry) -> Bool {
   require @can_log_at(entry.at)
   claim result == @entries.has(entry)
 
@@ -10,7 +11,7 @@ fn Titrant.has(self, entry: Entry) -> Bool {
 }
 
 // Two entries that are alike differ in when they were entered, and that's what tells them from a
-// repeated record. If the clock gave both the same microsecond, this moves the new one to the next.
+// duplicate. If the clock gave both the same microsecond, this moves the new one to the next.
 fn Titrant.made_distinct(self, take entry: Entry) -> Entry {
   require @can_log_at(entry.at)
   claim not @entries.has(result)
@@ -19,6 +20,6 @@ fn Titrant.made_distinct(self, take entry: Entry) -> Entry {
   claim if not @entries.has(old entry) { result.entered == (old entry).entered }
 
   var distinct = entry
-  while @has(distinct) { distinct.entered += 1us }
+  while @is_duplicate(distinct) { distinct.entered += 1us }
   distinct
 }

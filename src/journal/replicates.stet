@@ -1,5 +1,5 @@
 // Replicates: making one from a weighing, finding those that wait for a standardization, and
-// noticing a weighing that's entered again.
+// noticing a repeat, which is a weighing that's entered again.
 part of titrants
 
 fn Titrant.weigh(self, micrograms: Int, reading: Int, blank: Int?) -> Weighing {

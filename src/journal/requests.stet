@@ -15,7 +15,7 @@ pub type Refusal =
   | blank_negative
   | blank_not_below_reading
   | concentration_out_of_range
-  | repeated(replicate: EntryNumber)
+  | repeated_weighing(replicate: EntryNumber)
   | not_waiting(replicate: EntryNumber)
   | not_standing(entry: EntryNumber)
   | too_few_replicates(Int)
@@ -128,7 +128,7 @@ pub fn Titrant.decide(self, request: Request, at: Moment, now: Moment) -> Entry 
   claim if succeeds and result.event is :standardized(new) { @corrects_since_previous(new, at) }
 
   // This comes first, so that a weighing that's entered again after later ones is still named.
-  if @repeated_by(request, at) is some(number) { fail Refusal.repeated(number) }
+  if @repeated_by(request, at) is some(number) { fail Refusal.repeated_weighing(number) }
   if at > now { fail Refusal.in_future }
   if not @can_log_at(at) {
     fail Refusal.before_latest_entry(@entry(@latest_number()).at)

@@ -19,7 +19,7 @@ import ./records {
 pub type Titrant {
   pub readonly standard: Standard,
   pub readonly entries: List<Entry> = [],
-  ties: Set<Entry> = Set(),  // The earlier entries that have the last one's time, to find a repeat.
+  ties: Set<Entry> = Set(),  // The earlier entries with the last one's time, to find duplicates.
 }
   claim every later in 0..@entries.size {
     every earlier in 0..later { @entries[earlier].at <= @entries[later].at }
@@ -63,13 +63,13 @@ pub fn Titrant.entry(self, number: EntryNumber) -> read Entry {
 // What the entry records, or none if no entry has this number.
 pub spec fn Titrant.event(self, number: EntryNumber) -> Event? { @entries.get(number - 1)?.event }
 
-// Returns false if the entry is out of order, or is already there.
+// Returns false if the entry is out of order, or is a duplicate.
 internal fn Titrant.push(edit self, take entry: Entry) -> Bool {
   claim result
     == (old @entries).all(earlier => earlier.at <= (old entry).at and earlier != old entry)
   claim @entries == if result { old @entries + [old entry] } else { old @entries }
 
-  if not @can_log_at(entry.at) or @has(entry) { return false }
+  if not @can_log_at(entry.at) or @is_duplicate(entry) { return false }
   if @entries.last() is some(last) and last.at == entry.at {
     @ties.add(last)
   } else if not @ties.is_empty() {

@@ -51,7 +51,7 @@ test "repeats that a history already holds still count, and a refusal gives the 
     expect titrant.push(fresh().decide(request, hour(1), hour(now)))
   }
 
-  expect titrant.log(1, request) fails :repeated(3)
+  expect titrant.log(1, request) fails :repeated_weighing(3)
   expect titrant.log(1, :weigh(250_000, 24_960, -40)) fails :blank_negative
   expect titrant.standardize_with(1, []).screening.kept.size == 3
 
@@ -141,7 +141,7 @@ test "an assay takes the latest concentration, and needs one" {
     == :assayed(Assay { sample: "lot 1", volume: 100, blanked: none, concentration: 0.2 })
 }
 
-test "assays that are alike all stay, even if the clock stands still, and none can be repeated" {
+test "assays that are alike all stay, even if the clock stands still, and none can be duplicated" {
   var titrant = fresh()
   _ = titrant.standardize_with(1, [250_000, 250_100, 250_200])
   for sample in ["a", "a", "b", "a"] { _ = titrant.log(1, :assay(sample, 100, none)) }

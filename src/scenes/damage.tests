@@ -95,7 +95,7 @@ test "a record that's intact but doesn't fit the journal isn't passed over" with
   })
 }
 
-test "a journal in which an entry is repeated is neither shown nor added to" with scenarios {
+test "a journal in which an entry is duplicated is neither shown nor added to" with scenarios {
   number = each(6, 4)
   with_saved_journal(ordinary_journal, () => {
     file = Layout.as_made.records
@@ -112,7 +112,7 @@ test "a journal in which an entry is repeated is neither shown nor added to" wit
   })
 }
 
-test "any record that's repeated anywhere among the others is damage" with scenarios {
+test "any record that's duplicated anywhere among the others is damage" with scenarios {
   layout = each(Layout.all)
   with_history_in(layout, () => {
     for command in [Example.void, :assay, :assay, :standardize, :withdraw] {
@@ -122,9 +122,9 @@ test "any record that's repeated anywhere among the others is damage" with scena
     saved = contents(layout.records)
     lines = record_lines(saved)
     expect lines.size == 15
-    for repeated in lines {
+    for duplicate in lines {
       for previous in lines {
-        write_file(layout.records, saved.replace(previous, concat([previous, repeated])))
+        write_file(layout.records, saved.replace(previous, concat([previous, duplicate])))
         expect is_unreadable(run_command("audit NaOH"), "damaged")
         expect is_unreadable(run_command(Example.add.arguments), "damaged")
       }

@@ -83,8 +83,13 @@ pub fn mean(values: [Concentration]) -> Concentration {
 }
 
 // Returns the amount of titrant in a volume. It's an i128 so that no assay is too large to correct.
-pub fn nanomoles(volume: Microlitres, strength: Concentration) -> i128 {
-  claim is_rounded_quotient(result, Int(volume) * strength.units * 1000, 100_000_000, :half_even)
+pub fn nanomoles(volume: Microlitres, concentration: Concentration) -> i128 {
+  claim is_rounded_quotient(
+    result,
+    Int(volume) * concentration.units * 1000,
+    100_000_000,
+    :half_even,
+  )
 
-  divide_rounded(i128(Int(volume)) * strength.units, 100_000)
+  divide_rounded(i128(Int(volume)) * concentration.units, 100_000)
 }
