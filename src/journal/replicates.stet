@@ -63,9 +63,9 @@ pub fn Titrant.waiting_replicates(self) -> List<Replicate> {
   // They're in the order that they were weighed, so none counts twice.
   claim is_rising(result.map(each => each.number))
 
-  last_used = @last_recorded_standardization() else 0
+  standardization = @last_recorded_standardization() else 0
   var waiting = List<Replicate>()
-  for number in last_used + 1..@next_number() {
+  for number in standardization + 1..@next_number() {
     invariant every replicate in waiting {
       replicate.number < number
         and @follows_every_recorded_standardization(replicate.number)
