@@ -124,6 +124,15 @@ pub fn Titrant.decide(self, request: Request, at: Moment, now: Moment) -> Entry 
     grubbs.are_within_two_percent(new.screening.kept, new.concentration)
   }
 
+  // So the mean is within 2% of each of them.
+  claim if succeeds and result.event is :standardized(new) {
+    every replicate in new.screening.kept {
+      98 * new.concentration.units
+        <= 100 * replicate.concentration.units
+        <= 102 * new.concentration.units
+    }
+  }
+
   // It corrects the standing assays since the previous standing one, if there is one.
   claim if succeeds and result.event is :standardized(new) { @corrects_since_previous(new, at) }
 
